@@ -1,0 +1,29 @@
+// The squares that a cabin is made of, and the four ways to step between them.
+
+// The order of the rows settles ties: of two equally good ways to go, the earlier one is taken.
+pub table Direction | dx: Int | dy: Int {
+  up                | 0       | -1
+  right             | 1       | 0
+  down              | 0       | 1
+  left              | -1      | 0
+}
+
+// x counts from the left, and y from the top.
+pub data Square { x: Int, y: Int }
+
+pub fn Square.toward(self, direction: Direction) -> Square {
+  Square { x: @x + direction.dx, y: @y + direction.dy }
+}
+
+// Whether two squares share a side. Corners don't count.
+pub fn Square.touches(self, other: Square) -> Bool {
+  (@x == other.x and differ_by_one(@y, other.y)) or (@y == other.y and differ_by_one(@x, other.x))
+}
+
+fn differ_by_one(a: Int, b: Int) -> Bool { a != b and min(a, b) + 1 == max(a, b) }
+
+pub fn Square.neighbors(self) -> List<Square> {
+  claim every other: Square { result.has(other) == other.touches(self) }
+
+  [@toward(:up), @toward(:right), @toward(:down), @toward(:left)]
+}
