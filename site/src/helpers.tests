@@ -1,0 +1,26 @@
+import ./cabin { Cabin }
+import ./grid { Square }
+import ./piece { Piece }
+
+// Draws what's afloat as a plan would, but with a clump's crumbs as C and its droplets as D.
+pub fn picture(cabin: Cabin, pieces: [Piece]) -> List<Text> {
+  List.filled_by(cabin.height, y => {
+    List.filled_by(cabin.width, x => symbol_at(Square { x, y }, cabin, pieces)).join("")
+  })
+}
+
+fn symbol_at(square: Square, cabin: Cabin, pieces: [Piece]) -> Text {
+  if pieces.first_where(piece => piece.is_at(square)) is some(piece) {
+    return match piece.kind {
+      :crumb => if piece.state == :loose { "*" } else { "C" }
+      :droplet => if piece.state == :loose { "o" } else { "D" }
+      :ring => "@"
+    }
+  }
+
+  if cabin.vent_at(square) is some(vent) {
+    return if cabin.vents[vent].kind == :fan { "V" } else { "F" }
+  }
+
+  if cabin.floor.has(square) { "." } else { "#" }
+}
