@@ -1,0 +1,121 @@
+// How rigid clumps are pulled along, and where they wedge.
+import ./air { Air }
+import ./cabin { Cabin }
+import ./grid { Direction, Square }
+import ./piece { Piece, is_sound }
+
+// Air can't pass through a clump, though it slips past loose pieces.
+pub fn air_toward(vent: Square, cabin: Cabin, pieces: [Piece]) -> Air {
+  claim result.vent == vent
+  claim every square: Square {
+    result.open.has(square)
+      == (cabin.floor.has(square)
+        and not any piece in pieces { piece.state is :clumped(_) and piece.square == square })
+  }
+
+  var open = cabin.floor
+  for piece in pieces {
+    if piece.state is :clumped(_) { open.swap_remove(piece.square) }
+  }
+
+  Air(open, vent)
+}
+
+// Pieces that were in one clump have all moved alike, and are still in one clump or one filter.
+pub spec fn keeps_shapes(before: [Piece], after: [Piece]) -> Bool {
+  every i, a in before {
+    every j, b in before {
+      if a.state is :clumped(_) and a.state == b.state {
+        after[i].state != :loose
+          and after[i].state == after[j].state
+          and after[i].square.x - after[j].square.x == a.square.x - b.square.x
+          and after[i].square.y - after[j].square.y == a.square.y - b.square.y
+      }
+    }
+  }
+}
+
+// Moves each clump one square the way that it's pulled, if its whole shape fits there.
+pub fn haul(cabin: Cabin, pieces: [Piece], air: Air) -> List<Piece> {
+  proved require is_sound(cabin, pieces)
+  claim result.size == pieces.size and is_sound(cabin, result) and keeps_shapes(pieces, result)
+  claim every i, piece in pieces { result[i] == Piece { ..piece, square: result[i].square } }
+  claim every i, piece in pieces { piece.state is :clumped(_) or result[i] == piece }
+
+  var moved: List<Piece> = pieces
+  for clump in turn_order(pieces, air) {
+    invariant moved.size == pieces.size and is_sound(cabin, moved) and keeps_shapes(pieces, moved)
+    invariant every i, piece in pieces { moved[i] == Piece { ..piece, square: moved[i].square } }
+    invariant every i, piece in pieces { piece.state is :clumped(_) or moved[i] == piece }
+
+    if pulls(clump, pieces, air).first_where(way => fits(clump, way, cabin, moved)) is some(way) {
+      moved = shifted(clump, way, moved)
+    }
+  }
+
+  moved
+}
+
+// The clumps that the air pulls only into walls.
+pub fn wedged(cabin: Cabin, pieces: [Piece], air: Air) -> List<Int> {
+  turn_order(pieces, air).filter(clump => {
+    members = members_of(clump, pieces)
+    pulls(clump, pieces, air)
+      .all(way => members.any(piece => not cabin.floor.has(piece.square.toward(way))))
+  })
+}
+
+// A clump is pulled into the air beside it that's nearest the vent. If that lies more than one way,
+// they're all given, in the order that settles ties.
+pub fn pulls(clump: Int, pieces: [Piece], air: Air) -> List<Direction> {
+  nearest = nearest_air(clump, pieces, air) else return []
+  members = members_of(clump, pieces)
+  Direction.all.filter(
+    way => members.any(piece => air.distance(piece.square.toward(way)) == nearest)
+  )
+}
+
+fn nearest_air(clump: Int, pieces: [Piece], air: Air) -> Int? {
+  beside = members_of(clump, pieces).flat_map(piece => piece.square.neighbors())
+  beside.filter_map(square => air.distance(square)).min()
+}
+
+pub fn members_of(clump: Int, pieces: [Piece]) -> List<Piece> {
+  pieces.filter(piece => piece.state == :clumped(clump))
+}
+
+// The clumps that the air touches, nearest the vent first, and then in reading order.
+fn turn_order(pieces: [Piece], air: Air) -> List<Int> {
+  var turns = List<(Int, Int, Int, Int)>()
+  for piece in pieces {
+    :clumped(clump) = piece.state else continue
+    nearest = nearest_air(clump, pieces, air) else continue
+    turns.push((nearest, piece.square.y, piece.square.x, clump))
+  }
+
+  var order = List<Int>()
+  for (_, _, _, clump) in turns.sorted() {
+    if not order.has(clump) { order.push(clump) }
+  }
+
+  order
+}
+
+fn fits(clump: Int, way: Direction, cabin: Cabin, pieces: [Piece]) -> Bool {
+  pieces.all(piece => {
+    if piece.state != :clumped(clump) { return true }
+    next = piece.square.toward(way)
+    cabin.floor.has(next)
+      and pieces.all(other => other.state == piece.state or not other.is_at(next))
+  })
+}
+
+fn shifted(clump: Int, way: Direction, pieces: [Piece]) -> List<Piece> {
+  pieces.map(piece => {
+    if piece.state == :clumped(clump) {
+      Piece { ..piece, square: piece.square.toward(way) }
+    } else {
+      piece
+    }
+  })
+}
