@@ -28,7 +28,7 @@ pub fn drift(pieces: [Piece], air: Air) -> List<Piece> {
   moved
 }
 
-spec fn is_step_nearer(from: Square, to: Square, air: Air) -> Bool {
+pub spec fn is_step_nearer(from: Square, to: Square, air: Air) -> Bool {
   to.touches(from) and air.distance(from) is some(distance) and air.distance(to) == distance - 1
 }
 

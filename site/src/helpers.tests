@@ -1,6 +1,8 @@
 import ./cabin { Cabin }
 import ./grid { Square }
 import ./piece { Piece }
+import ./plan
+import ./scene { Scene }
 
 // Draws what's afloat as a plan would, but with a clump's crumbs as C and its droplets as D.
 pub fn picture(cabin: Cabin, pieces: [Piece]) -> List<Text> {
@@ -24,3 +26,9 @@ fn symbol_at(square: Square, cabin: Cabin, pieces: [Piece]) -> Text {
 
   if cabin.floor.has(square) { "." } else { "#" }
 }
+
+pub fn scene_of(rows: [Str]) -> Scene {
+  Scene.of(plan.read(rows.join("\n"))) else panic("a drawing has one piece to a square")
+}
+
+pub fn rows_of(scene: Scene) -> List<Text> { picture(scene.cabin, scene.pieces) }

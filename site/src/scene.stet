@@ -1,0 +1,106 @@
+// A cabin and everything in it at one moment, and how a running vent leads to the next.
+import ./air { Air }
+import ./cabin { Cabin }
+import ./clumps { air_toward, haul, keeps_shapes }
+import ./drift { drift, is_step_nearer, takes_first_free_way }
+import ./filters { swallow }
+import ./piece { Piece, is_sound }
+import ./plan { Plan }
+import ./sticking { stick }
+
+pub const steps_per_burst = 3
+
+pub type Scene { pub readonly cabin: Frozen<Cabin>, pub readonly pieces: List<Piece> }
+  claim is_sound(@cabin, @pieces)
+
+// It's none if a piece is outside the cabin, or on top of another.
+pub fn Scene.of(plan: Plan) -> Scene? {
+  if not plan.pieces.all(piece => piece.is_within(plan.cabin)) { return none }
+  for i, a in plan.pieces {
+    for j, b in plan.pieces {
+      if i != j and a.is_afloat() and b.is_at(a.square) { return none }
+    }
+  }
+
+  Scene { cabin: Frozen.of(plan.cabin), pieces: settle(plan.cabin, plan.pieces) }
+}
+
+// How the air would run if this vent were switched on.
+pub fn Scene.air(self, vent: Int) -> Air { air_toward(@cabin.vents[vent].square, @cabin, @pieces) }
+
+// `after` has the same cabin and the very same pieces, what was in a filter is still in it, and
+// every clump has its shape.
+pub spec fn follows(before: Scene, after: Scene) -> Bool {
+  after.cabin == before.cabin
+    and after.pieces.size == before.pieces.size
+    and keeps_shapes(before.pieces, after.pieces)
+    and every i, piece in before.pieces {
+      after.pieces[i].kind == piece.kind and (piece.is_afloat() or after.pieces[i] == piece)
+    }
+}
+
+// One step of a burst: loose pieces drift, clumps follow, and then things stick and are swallowed.
+pub fn Scene.step(self, vent: Int) -> Scene {
+  claim follows(self, result)
+  claim every i, piece in @pieces {
+    if piece.state == :loose and result.pieces[i].square != piece.square {
+      is_step_nearer(piece.square, result.pieces[i].square, @air(vent))
+    }
+  }
+
+  claim every i, piece in @pieces {
+    takes_first_free_way(piece, result.pieces[i].square, drift(@pieces, @air(vent)), @air(vent))
+  }
+
+  air = @air(vent)
+  moved = haul(@cabin, drift(@pieces, air), air)
+  Scene { cabin: @cabin, pieces: settle(@cabin, moved) }
+}
+
+fn settle(cabin: Cabin, pieces: [Piece]) -> List<Piece> {
+  proved require is_sound(cabin, pieces)
+  claim result.size == pieces.size and is_sound(cabin, result) and keeps_shapes(pieces, result)
+  claim every i, piece in pieces {
+    result[i] == Piece { ..piece, state: result[i].state }
+      and (piece.is_afloat() or result[i] == piece)
+  }
+
+  swallow(cabin, stick(pieces))
+}
+
+// This scene, and then the one after each step of a burst.
+pub fn Scene.burst(self, vent: Int) -> List<Scene> {
+  claim result.size == steps_per_burst + 1 and result[0] == self
+  claim every i in 0..steps_per_burst { result[i + 1] == result[i].step(vent) }
+  claim follows(self, result[steps_per_burst])
+
+  var scenes: List<Scene> = [self]
+  for i in 0..steps_per_burst { scenes.push(scenes[i].step(vent)) }
+  scenes
+}
+
+pub fn Scene.after_burst(self, vent: Int) -> Scene {
+  claim follows(self, result)
+
+  @burst(vent)[steps_per_burst]
+}
+
+// `by_vent` has a count for each vent, which is 0 for a fan.
+pub data Tally { afloat: Int, by_vent: List<Int> }
+
+// Where the pieces are.
+pub fn Scene.tally(self) -> Tally {
+  claim result.afloat + result.by_vent.sum() == @pieces.size
+  claim result.afloat == @pieces.count(piece => piece.is_afloat())
+  claim result.by_vent.size == @cabin.vents.size
+  claim every vent, count in result.by_vent {
+    count == @pieces.count(piece => piece.state == :filtered(vent))
+  }
+
+  var afloat = 0, by_vent = List.filled(@cabin.vents.size, 0)
+  for piece in @pieces {
+    if piece.state is :filtered(vent) { by_vent[vent] += 1 } else { afloat += 1 }
+  }
+
+  Tally { afloat, by_vent }
+}
