@@ -1,0 +1,37 @@
+import ./game { food_left, is_ring_lost }
+import ./solver { solve }
+
+// Tries every run of bursts, with none of the solver's short cuts.
+fn can_win(scene: Scene, bursts: Int) -> Bool {
+  if is_ring_lost(scene) { return false }
+  if food_left(scene) == 0 { return true }
+  for vent in 0..scene.cabin.vents.size {
+    if bursts > 0 and can_win(scene.after_burst(vent), bursts - 1) { return true }
+  }
+
+  false
+}
+
+test "every level can be won in par, and in no fewer" {
+  level = levels[each(0..levels.size)]
+  var game = level.new_game()
+  for vent in solve(level.start(), level.par) else [] { game.run(vent) }
+  expect game.outcome() == :won and game.bursts_used() == level.par
+  expect not can_win(level.start(), level.par - 1)
+}
+
+test "every level is walled in, has one ring and up to four vents, and starts with nothing stuck" {
+  start = levels[each(0..levels.size)].start()
+  for square in start.cabin.floor {
+    expect square.neighbors()
+      .all(next => start.cabin.floor.has(next) or start.cabin.walls.has(next))
+  }
+
+  expect start.pieces.count(piece => piece.kind == :ring) == 1
+  expect start.pieces.all(piece => piece.state == :loose)
+  expect start.cabin.vents.size <= 4
+}
+
+test "no two levels share a name" {
+  expect Set.of(levels.map(level => level.name)).size == levels.size
+}
