@@ -1,0 +1,51 @@
+// The canvases: the cabin, and the sky behind it.
+import browser
+import ./art/picture
+import ./art/sky
+import ./session
+
+pub view Board() {
+  cabin = session.scene.cabin
+
+  <div class="stage">
+    <canvas
+      id="board"
+      role="img"
+      aria-label="The cabin"
+      style.--columns={cabin.width}
+      style.--rows={cabin.height}
+      on.mount={await keep_painting(element)}
+    ></canvas>
+  </div>
+}
+
+fn keep_painting(canvas: HTMLCanvasElement) {
+  pen = canvas.get_context("2d") else return
+  loop {
+    milliseconds = await Window.next_frame()
+    match_screen(canvas)
+    cabin = session.scene.cabin
+    pen.reset_transform()
+    pen.clear_rect(0, 0, canvas.width, canvas.height)
+    pen.scale(F64(canvas.width) / F64(cabin.width), F64(canvas.height) / F64(cabin.height))
+    picture.draw(pen, session.scene, milliseconds / 1000.0)
+  }
+}
+
+// Gives the canvas one pixel for each of the screen's, so that it's sharp at any size.
+fn match_screen(canvas: HTMLCanvasElement) {
+  width = (F64(canvas.client_width) * window.device_pixel_ratio).to_int_clamped(1, 4096)
+  height = (F64(canvas.client_height) * window.device_pixel_ratio).to_int_clamped(1, 4096)
+  if canvas.width != width { canvas.width = width }
+  if canvas.height != height { canvas.height = height }
+}
+
+pub view Sky() {
+  <canvas
+    class="sky"
+    width={sky.width}
+    height={sky.height}
+    aria-hidden="true"
+    on.mount={if element.get_context("2d") is some(pen) { sky.draw(pen) }}
+  ></canvas>
+}
