@@ -1,5 +1,6 @@
 // Crumbs in Orbit: a puzzle about clearing breakfast out of a weightless cabin.
 import ./board { Board, Sky }
+import ./panel { Gauges, Tools, Vents }
 import ./session
 
 view Page() {
@@ -11,7 +12,10 @@ view Page() {
         <h2>{session.level.name}</h2>
         <p>{session.level.lesson}</p>
       </section>
+      <Gauges/>
       <Board/>
+      <p class="caption" role="status"><span>{session.notice}</span></p>
+      <div class="controls"><Vents/><Tools/></div>
     </main>
   </div>
 }

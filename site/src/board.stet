@@ -28,7 +28,15 @@ fn keep_painting(canvas: HTMLCanvasElement) {
     pen.reset_transform()
     pen.clear_rect(0, 0, canvas.width, canvas.height)
     pen.scale(F64(canvas.width) / F64(cabin.width), F64(canvas.height) / F64(cabin.height))
-    picture.draw(pen, session.scene, milliseconds / 1000.0)
+    paint(pen, milliseconds / 1000.0)
+  }
+}
+
+fn paint(pen: CanvasRenderingContext2D, seconds: F64) {
+  if session.playback is some(step) {
+    picture.draw_step(pen, step.before, step.after, step.vent, step.progress(), seconds)
+  } else {
+    picture.draw_at_rest(pen, session.scene, seconds)
   }
 }
 

@@ -1,7 +1,74 @@
-// The level that's being played.
+// The level that's being played, and what the player can do to it.
+import ./rules/game { Outcome }
 import ./rules/levels { levels }
+import ./rules/report
+import ./rules/scene { Scene, steps_per_burst }
+
+const step_time = 340ms
+
+// The game takes a burst at once, and the page then shows it a step at a time.
+pub data Playback { vent: Int, before: Scene, after: Scene, began: MonotonicTime }
 
 pub var level = levels[0]
 pub var game = levels[0].new_game()
+pub var playback: Playback? = none
 
-pub live scene = @game.scene()
+// The latest thing that there is to tell the player.
+pub var notice = ""
+
+// What's on the screen, which is behind the game during a playback.
+pub live scene = if @playback is some(step) { step.before } else { @game.scene() }
+pub live outcome: Outcome = if @playback is none { @game.outcome() } else { :playing }
+
+// How much of the step has been shown, from 0 to 1.
+pub fn Playback.progress(self) -> F64 {
+  min(F64((Clock.monotonic() - @began).ms()) / F64(step_time.ms()), 1.0)
+}
+
+// If the last burst is still being shown, the page skips to its end.
+pub fn run(vent: Int) {
+  before = copy @game.scene()
+  @game.run(vent) catch refusal {
+    if refusal == :nothing_would_move { @notice = report.forecast(before, vent) }
+    return
+  }
+
+  play_back(before, vent)
+}
+
+action play_back(start: Scene, vent: Int) {
+  restart if running
+
+  @notice = ""
+  scenes = start.burst(vent)
+  for step in 0..steps_per_burst {
+    @playback = Playback {
+      vent,
+      before: scenes[step],
+      after: scenes[step + 1],
+      began: Clock.monotonic(),
+    }
+
+    await sleep(step_time)
+  }
+
+  @playback = none
+  @notice = report.account(start, vent)
+}
+
+pub fn undo() {
+  @game.undo()
+  start_turn()
+}
+
+pub fn restart() {
+  @game.restart()
+  start_turn()
+}
+
+// Drops whatever belonged to the scene that has just been left.
+fn start_turn() {
+  play_back.stop()
+  @playback = none
+  @notice = ""
+}

@@ -3,6 +3,7 @@
 import browser
 import math { tau }
 import ../rules/piece { Kind }
+import ./motion { Sprite }
 import ./pen { Pen, Point, circle, disc, glow, path_through, placed, scatter, stroke }
 
 pub fn draw_piece(pen: Pen, kind: Kind, seed: Int, seconds: F64) {
@@ -78,13 +79,11 @@ pub fn draw_sparkle(pen: Pen, color: Str) {
 }
 
 // The juice that has soaked across a crumb and a droplet, and holds them together.
-pub fn draw_bonds(pen: Pen, bonds: [(Point, Point)], size: F64) {
-  pen.begin_path()
-  for (crumb, droplet) in bonds {
-    pen.move_to(crumb.x, crumb.y)
-    pen.line_to(droplet.x, droplet.y)
+pub fn draw_bonds(pen: Pen, bonds: [(Sprite, Sprite)]) {
+  for (width, color) in [(0.84, "#f06d9e"), (0.76, "#8f1a4b")] {
+    for (crumb, droplet) in bonds.filter(((crumb, _)) => crumb.size > 0.0) {
+      path_through(pen, [crumb.at, droplet.at])
+      stroke(pen, width * crumb.size, color)
+    }
   }
-
-  stroke(pen, 0.84 * size, "#f06d9e")
-  stroke(pen, 0.76 * size, "#8f1a4b")
 }

@@ -4,21 +4,54 @@ import ../rules/scene { Scene }
 import ../rules/sticking { bonds }
 import ./breakfast { draw_bonds, draw_piece }
 import ./hull { draw_floor, draw_walls }
-import ./pen { Pen, center_of, placed }
+import ./motion { Sprite, sprites }
+import ./pen { Pen, Point, placed }
 import ./vents { draw_vent, draw_vent_number }
 
-// `seconds` moves the things that never rest, such as a tumbling crumb.
-pub fn draw(pen: Pen, scene: Scene, seconds: F64) {
+// Each of these takes `seconds`, which moves the things that never rest, such as a tumbling crumb.
+
+// The cabin between bursts.
+pub fn draw_at_rest(pen: Pen, scene: Scene, seconds: F64) {
+  draw_cabin(pen, scene, none, seconds)
+  draw_pieces(pen, scene, sprites(scene, scene, 0.0), seconds)
+  draw_vent_numbers(pen, scene)
+}
+
+// The cabin partway through one step of a burst.
+pub fn draw_step(pen: Pen, before: Scene, after: Scene, vent: Int, progress: F64, seconds: F64) {
+  draw_cabin(pen, before, vent, seconds)
+  draw_pieces(pen, before, sprites(before, after, progress), seconds)
+  draw_vent_numbers(pen, before)
+}
+
+fn draw_cabin(pen: Pen, scene: Scene, running: Int?, seconds: F64) {
   draw_floor(pen, scene.cabin)
   draw_walls(pen, scene.cabin)
-  for vent in scene.cabin.vents { draw_vent(pen, vent, seconds * 0.5, 0.0) }
-  places = scene.pieces.map(piece => center_of(piece.square))
-  draw_bonds(pen, bonds(scene.pieces).map(((i, j)) => (places[i], places[j])), 1.0)
-  for i, piece in scene.pieces {
-    if piece.is_afloat() {
-      placed(pen, places[i], () => draw_piece(pen, piece.kind, i, seconds))
+  for i, vent in scene.cabin.vents {
+    if running == i {
+      draw_vent(pen, vent, seconds * 16.0, 1.0)
+    } else {
+      draw_vent(pen, vent, seconds * 0.5, 0.0)
     }
   }
+}
 
+fn draw_pieces(pen: Pen, scene: Scene, places: [Sprite], seconds: F64) {
+  draw_bonds(pen, bonds(scene.pieces).map(((crumb, droplet)) => (places[crumb], places[droplet])))
+  for i, piece in scene.pieces {
+    if places[i].size == 0.0 { continue }
+
+    // Loose pieces bob a little, and the pieces of a clump are held fast.
+    sway = if piece.state == :loose { 0.035 } else { 0.0 }
+    at = Point {
+      x: places[i].at.x + sway * (seconds * 0.9 + F64(i) * 2.0).sin(),
+      y: places[i].at.y + sway * (seconds * 1.3 + F64(i)).cos(),
+    }
+
+    placed(pen, at, size: places[i].size, () => draw_piece(pen, piece.kind, i, seconds))
+  }
+}
+
+fn draw_vent_numbers(pen: Pen, scene: Scene) {
   for i, vent in scene.cabin.vents { draw_vent_number(pen, vent, i + 1) }
 }

@@ -96,6 +96,9 @@ fn spread(
   reached
 }
 
+// It isn't while the vent is covered.
+pub fn Air.is_running(self) -> Bool { @open.has(@vent) }
+
 // How many steps it is to the vent, or none if the air is still there.
 pub fn Air.distance(self, square: Square) -> Int? { @distances.get(square) }
 

@@ -1,0 +1,48 @@
+// What the page tests share.
+import test_tabs { BrowserTab, TestColor, css, open_tab, wait }
+
+// Few frames, so that waiting is quick.
+pub fn open_game() -> BrowserTab {
+  tab = open_tab("/")
+  tab.set_frame_rate(5)
+  tab
+}
+
+pub fn finish_burst() { wait(1400ms) }
+
+pub fn run_vents(tab: BrowserTab, names: [Str]) {
+  for name in names {
+    tab.click(name)
+    finish_burst()
+  }
+}
+
+// The bursts that are left, the food that's afloat, and how the ring is.
+pub fn gauges(tab: BrowserTab) -> List<Text> { tab.texts(css(".gauges dd")) }
+
+pub fn caption(tab: BrowserTab) -> Text { tab.texts(css(".caption")).join("") }
+
+// Reads the canvas back, and gives a row of text for each row inside the outer wall, with * for a
+// crumb, o for a droplet, @ for the ring and a dot for anything else.
+pub fn drawn_rows(tab: BrowserTab, columns: Int, rows: Int) -> List<Text> {
+  side = tab.bounding_box(css("#board")).width / F64(columns)
+  var drawn = List<Text>()
+  for y in 1..rows - 1 {
+    var row = ""
+    for x in 1..columns - 1 {
+      (across, down) = ((F64(x) + 0.5) * side, (F64(y) + 0.5) * side)
+      row.add(symbol_for(tab.color_at(css("#board"), across, down)))
+    }
+
+    drawn.push(row)
+  }
+
+  drawn
+}
+
+// The middle of the ring is a hole, in which its glow turns the blue floor brown.
+fn symbol_for(color: TestColor) -> Str {
+  if color.r > 190 and color.r > color.g + 25 and color.g > color.b + 40 { return "*" }
+  if color.r > 220 and color.g < 140 and color.b > color.g { return "o" }
+  if 100 < color.r < 170 and color.r > color.b + 10 and color.g > color.b { "@" } else { "." }
+}

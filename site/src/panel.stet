@@ -1,0 +1,59 @@
+// The gauges and the buttons beside the cabin.
+import icons { Icon }
+import ./rules/game { food_left, is_ring_lost }
+import ./session
+
+pub view Gauges() {
+  left = session.game.bursts_left()
+
+  <dl class="gauges">
+    <div class="bursts">
+      <dt>"Bursts left"</dt>
+      <dd>
+        <b>"{left}"</b>
+        for i in 0..session.game.burst_limit { <i class.spent={i >= left}></i> }
+      </dd>
+    </div>
+    <div class="food"><dt>"Food afloat"</dt><dd>"{food_left(session.scene)}"</dd></div>
+    <div class="ring" class.lost={is_ring_lost(session.scene)}>
+      <dt>"Ring"</dt>
+      <dd>
+        if is_ring_lost(session.scene) { "Lost" } else { "Safe" }
+      </dd>
+    </div>
+  </dl>
+}
+
+pub view Vents() {
+  cabin = session.scene.cabin
+  caught = session.scene.tally().by_vent
+
+  <div class="vents" role="group" aria-label="Vents">
+    for i, vent in cabin.vents key i {
+      <button
+        class="vent plain {vent.kind.name}"
+        class.running={session.playback?.vent == i}
+        aria-label={cabin.vent_name(i)}
+        disabled={session.outcome != :playing}
+        on.click={session.run(i)}
+      >
+        <b>"{i + 1}"</b>
+        <span>{vent.kind.label}</span>
+        if vent.kind == :filter { <small>"{caught[i]} caught"</small> }
+      </button>
+    }
+  </div>
+}
+
+pub view Tools() {
+  is_untouched = session.game.bursts_used() == 0
+
+  <div class="tools">
+    <button disabled={is_untouched} on.click={session.undo()}>
+      <Icon name={icons.undo_2}/>"Undo"
+    </button>
+    <button disabled={is_untouched} on.click={session.restart()}>
+      <Icon name={icons.rotate_ccw}/>"Restart"
+    </button>
+  </div>
+}

@@ -1,0 +1,19 @@
+import ./helpers { scene_of }
+
+test "a forecast counts what would move, be filtered and wedge" {
+  expect forecast(scene_of(["V.*#@"]), 0) == "Fan 1 would move 1 piece."
+  expect forecast(scene_of(["F*..*..@"]), 0) == "Filter 1 would move 3 pieces and filter 1."
+  cork = scene_of(["..#.o.", "F.=.*@", "*.#..."])
+  expect forecast(cork, 0) == "Filter 1 would move 4 pieces, filter 1 and wedge 1 clump."
+  expect account(cork, 0) == "Filter 1 moved 4 pieces, filtered 1 and wedged 1 clump."
+}
+
+test "a forecast warns of the ring, even if a fan would take it over the filter" {
+  expect forecast(scene_of(["V.F.@*"]), 0) == "Careful! Fan 1 would lose the ring."
+  expect account(scene_of(["V.F.@*"]), 1) == "Filter 2 lost the ring."
+}
+
+test "a forecast says why nothing would happen" {
+  expect forecast(scene_of(["V#*@"]), 0) == "Fan 1 wouldn't move anything."
+  expect forecast(scene_of(["V*o.@"]).step(0), 0) == "Fan 1 is choked by a clump."
+}
