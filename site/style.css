@@ -120,6 +120,12 @@ h1 span {
   --square: min(100cqw / var(--columns), 100cqh / var(--rows), 6rem);
   width: calc(var(--square) * var(--columns));
   height: calc(var(--square) * var(--rows));
+  touch-action: manipulation;
+  -webkit-tap-highlight-color: transparent;
+}
+
+#board.aiming {
+  cursor: pointer;
 }
 
 /* The gauges */
@@ -237,6 +243,7 @@ h1 span {
   white-space: nowrap;
 }
 
+.vent.aimed,
 .vent.running {
   border-color: var(--tint);
   background: color-mix(in srgb, var(--tint) 30%, #0b1328);

@@ -1,5 +1,7 @@
 // The canvases: the cabin, and the sky behind it.
 import browser
+import ./aim
+import ./art/pen { center_of }
 import ./art/picture
 import ./art/sky
 import ./session
@@ -14,9 +16,23 @@ pub view Board() {
       aria-label="The cabin"
       style.--columns={cabin.width}
       style.--rows={cabin.height}
+      class.aiming={aim.forecast is not none}
+      on.pointerdown={aim.notice_pointer(event)}
+      on.pointermove={aim.hover(vent_near(event), event)}
+      on.pointerleave={aim.hover(none, event)}
+      on.click={aim.press(vent_near(event))}
       on.mount={await keep_painting(element)}
     ></canvas>
   </div>
+}
+
+// A vent can be pressed from a little way off, since a square is small on a phone.
+fn vent_near(event: PointerEvent) -> Int? {
+  cabin = session.scene.cabin
+  (x, y) = (event.x / event.width * F64(cabin.width), event.y / event.height * F64(cabin.height))
+  cabin.vents.find_where(
+    vent => (center_of(vent.square).x - x).hypot(center_of(vent.square).y - y) < 0.9
+  )
 }
 
 fn keep_painting(canvas: HTMLCanvasElement) {
@@ -35,6 +51,8 @@ fn keep_painting(canvas: HTMLCanvasElement) {
 fn paint(pen: CanvasRenderingContext2D, seconds: F64) {
   if session.playback is some(step) {
     picture.draw_step(pen, step.before, step.after, step.vent, step.progress(), seconds)
+  } else if aim.forecast is some(forecast) {
+    picture.draw_forecast(pen, forecast.scenes, forecast.vent, seconds)
   } else {
     picture.draw_at_rest(pen, session.scene, seconds)
   }

@@ -15,6 +15,10 @@ pub fn run_vents(tab: BrowserTab, names: [Str]) {
     tab.click(name)
     finish_burst()
   }
+
+  // The pointer moves away, so that no forecast is shown.
+  tab.hover(css("h1"))
+  wait(400ms)
 }
 
 // The bursts that are left, the food that's afloat, and how the ring is.
@@ -22,10 +26,25 @@ pub fn gauges(tab: BrowserTab) -> List<Text> { tab.texts(css(".gauges dd")) }
 
 pub fn caption(tab: BrowserTab) -> Text { tab.texts(css(".caption")).join("") }
 
+fn square_side(tab: BrowserTab, columns: Int) -> F64 {
+  tab.bounding_box(css("#board")).width / F64(columns)
+}
+
+pub fn point_at_square(tab: BrowserTab, columns: Int, x: F64, y: F64) {
+  side = square_side(tab, columns)
+  tab.point_at(css("#board"), (x + 0.5) * side, (y + 0.5) * side)
+}
+
+// `x` and `y` are in squares, from the cabin's top left corner.
+pub fn color_on(tab: BrowserTab, columns: Int, x: F64, y: F64) -> TestColor {
+  side = square_side(tab, columns)
+  tab.color_at(css("#board"), x * side, y * side)
+}
+
 // Reads the canvas back, and gives a row of text for each row inside the outer wall, with * for a
 // crumb, o for a droplet, @ for the ring and a dot for anything else.
 pub fn drawn_rows(tab: BrowserTab, columns: Int, rows: Int) -> List<Text> {
-  side = tab.bounding_box(css("#board")).width / F64(columns)
+  side = square_side(tab, columns)
   var drawn = List<Text>()
   for y in 1..rows - 1 {
     var row = ""

@@ -1,5 +1,6 @@
 // The gauges and the buttons beside the cabin.
 import icons { Icon }
+import ./aim
 import ./rules/game { food_left, is_ring_lost }
 import ./session
 
@@ -35,7 +36,13 @@ pub view Vents() {
         class.running={session.playback?.vent == i}
         aria-label={cabin.vent_name(i)}
         disabled={session.outcome != :playing}
-        on.click={session.run(i)}
+        class.aimed={aim.forecast?.vent == i}
+        on.pointerdown={aim.notice_pointer(event)}
+        on.pointerenter={aim.hover(i, event)}
+        on.pointerleave={aim.hover(none, event)}
+        on.focus={aim.focus(i)}
+        on.blur={aim.blur(i)}
+        on.click={aim.press(i)}
       >
         <b>"{i + 1}"</b>
         <span>{vent.kind.label}</span>

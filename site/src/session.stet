@@ -19,6 +19,7 @@ pub var notice = ""
 // What's on the screen, which is behind the game during a playback.
 pub live scene = if @playback is some(step) { step.before } else { @game.scene() }
 pub live outcome: Outcome = if @playback is none { @game.outcome() } else { :playing }
+pub live is_waiting = @playback is none and @game.outcome() == :playing
 
 // How much of the step has been shown, from 0 to 1.
 pub fn Playback.progress(self) -> F64 {

@@ -14,9 +14,11 @@ pub fn draw(pen: Pen) {
   placed(pen, Point { x: 1600.0, y: 100.0 }, () => glow(pen, 900.0, "96 70 190", 0.2))
   for star in 0..420 {
     at = Point { x: scatter(star * 3) * width, y: scatter(star * 3 + 1) * height }
-    brightness = scatter(star * 3 + 2)
-    disc(pen, at.x, at.y, 0.5 + brightness, "rgb(220 230 255 / {0.15 + 0.6 * brightness})")
-    if brightness > 0.975 {
+
+    // Stars are dimmer on the left, where they're behind text.
+    brightness = scatter(star * 3 + 2) * min(at.x / 900.0, 1.0).powi(2)
+    disc(pen, at.x, at.y, 0.5 + brightness, "rgb(220 230 255 / {0.12 + 0.65 * brightness})")
+    if brightness > 0.96 {
       placed(pen, at, size: 8.0, () => draw_sparkle(pen, "#dfe8ff"))
     }
   }
