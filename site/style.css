@@ -81,6 +81,14 @@ h1 span {
   grid-area: briefing;
 }
 
+.briefing small {
+  color: var(--gold);
+  font-size: 0.78rem;
+  font-weight: 700;
+  letter-spacing: 0.07em;
+  text-transform: uppercase;
+}
+
 .briefing h2 {
   margin: 0.1rem 0 0.5rem;
   font-size: 1.9rem;
@@ -262,3 +270,173 @@ h1 span {
   background: var(--glass);
   touch-action: manipulation;
 }
+
+/* The end of a game. The card covers the caption, and as little of the cabin as it can. */
+
+.result {
+  grid-area: stage / stage / caption / stage;
+  z-index: 1;
+  place-self: end center;
+  display: flex;
+  flex-wrap: wrap;
+  align-items: center;
+  justify-content: center;
+  gap: 0.75rem 1.5rem;
+  padding: 1rem 1.4rem;
+  border: 2px solid var(--gold);
+  border-radius: 1.2rem;
+  background: #0b1328;
+  box-shadow: 0 0.5rem 2.5rem #000a;
+  animation: rise 0.35s ease-out;
+}
+
+.result.lost {
+  border-color: var(--alarm);
+}
+
+.result h2 {
+  margin: 0;
+  font-size: 1.4rem;
+  font-weight: 800;
+}
+
+.result p {
+  margin: 0;
+  color: var(--soft);
+  font-size: 0.9rem;
+}
+
+.result footer {
+  display: flex;
+  gap: 0.5rem;
+}
+
+.result button {
+  min-height: 2.75rem;
+}
+
+.result button:not(.primary) {
+  background: #22355a;
+}
+
+.stars {
+  display: inline-flex;
+  gap: 0.1em;
+  color: #55658f;
+}
+
+.stars svg {
+  display: block;
+  width: 1em;
+  height: 1em;
+}
+
+.stars .earned svg {
+  color: var(--gold);
+  fill: currentColor;
+}
+
+.result .stars {
+  font-size: 2rem;
+}
+
+.result .earned {
+  animation: pop 0.4s 0.15s backwards;
+}
+
+.result .earned:nth-child(2) {
+  animation-delay: 0.3s;
+}
+
+.result .earned:nth-child(3) {
+  animation-delay: 0.45s;
+}
+
+@keyframes rise {
+  from { opacity: 0; translate: 0 1rem; }
+}
+
+@keyframes pop {
+  from { scale: 0; rotate: -60deg; }
+  70% { scale: 1.3; }
+}
+
+/* Dialogs */
+
+dialog {
+  border: 1px solid var(--line);
+  background: #0b1328;
+}
+
+dialog > header {
+  display: flex;
+  align-items: center;
+  gap: 1rem;
+}
+
+dialog > header h2 {
+  flex: 1;
+  margin: 0;
+  font-size: 1.4rem;
+  font-weight: 800;
+}
+
+.cabins {
+  width: min(58rem, 100vw - 1.5rem);
+  max-width: none;
+}
+
+.cabins > header p {
+  margin: 0;
+  color: var(--gold);
+  font-weight: 700;
+}
+
+.cabins ol {
+  display: grid;
+  grid-template-columns: repeat(auto-fill, minmax(9rem, 1fr));
+  gap: 0.6rem;
+  padding: 0;
+  list-style: none;
+}
+
+.cabins li {
+  display: grid;
+  margin: 0;
+}
+
+.cabins li button {
+  display: grid;
+  grid-template-rows: auto 1fr auto;
+  place-items: center;
+  gap: 0.35rem;
+  padding: 0.7rem 0.4rem;
+  border: 2px solid transparent;
+  border-radius: 0.9rem;
+  background: #15213f;
+  font-size: 0.82rem;
+  line-height: 1.2;
+  text-align: center;
+}
+
+.cabins li button:hover {
+  background: #22355a;
+}
+
+.cabins li button[aria-current="true"] {
+  border-color: var(--gold);
+}
+
+.cabins .stars {
+  font-size: 1rem;
+}
+
+svg.outline {
+  width: 6.5rem;
+  height: 4.2rem;
+  fill: #7786ad;
+}
+
+.outline .crumb { fill: #f0c987; }
+.outline .droplet { fill: #ff5d93; }
+.outline .ring { fill: none; stroke: #ffe873; stroke-width: 0.25; }

@@ -9,8 +9,8 @@ pub data Forecast { vent: Int, scenes: List<Scene> }
 var aimed: Int? = none
 var is_by_finger = false
 
-pub live forecast: Forecast? = if session.is_waiting {
-  @aimed.map(vent => Forecast { vent, scenes: session.scene.burst(vent) })
+pub live forecast: Forecast? = if session.is_waiting and @aimed is some(vent) {
+  Forecast { vent, scenes: session.scene.burst(vent) }
 } else {
   none
 }
@@ -20,6 +20,8 @@ pub live words: Text? = @forecast.map(it => {
   report.forecast(it.scenes[0], it.vent)
     + if @is_by_finger and would_move { " Tap again to run it." } else { "" }
 })
+
+pub fn clear() { @aimed = none }
 
 pub fn notice_pointer(event: PointerEvent) { @is_by_finger = event.touch }
 

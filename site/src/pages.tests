@@ -8,6 +8,12 @@ pub fn open_game() -> BrowserTab {
   tab
 }
 
+// `title` is as the list of cabins has it, such as "6. The cork".
+pub fn open_cabin(tab: BrowserTab, title: Str) {
+  tab.click("Cabins")
+  tab.click(css(".cabins li button", text: title))
+}
+
 pub fn finish_burst() { wait(1400ms) }
 
 pub fn run_vents(tab: BrowserTab, names: [Str]) {

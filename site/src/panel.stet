@@ -2,7 +2,16 @@
 import icons { Icon }
 import ./aim
 import ./rules/game { food_left, is_ring_lost }
+import ./rules/levels { levels }
 import ./session
+
+pub view Briefing() {
+  <section class="briefing">
+    <small>"Cabin {session.position + 1} of {levels.size} · Par {session.level.par}"</small>
+    <h2>{session.level.name}</h2>
+    <p>{session.level.lesson}</p>
+  </section>
+}
 
 pub view Gauges() {
   left = session.game.bursts_left()

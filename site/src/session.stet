@@ -1,6 +1,9 @@
 // The level that's being played, and what the player can do to it.
+import storage
+import ./aim
 import ./rules/game { Outcome }
 import ./rules/levels { levels }
+import ./rules/progress { Progress }
 import ./rules/report
 import ./rules/scene { Scene, steps_per_burst }
 
@@ -9,8 +12,13 @@ const step_time = 340ms
 // The game takes a burst at once, and the page then shows it a step at a time.
 pub data Playback { vent: Int, before: Scene, after: Scene, began: MonotonicTime }
 
-pub var level = levels[0]
-pub var game = levels[0].new_game()
+live saved = storage.slot("progress", Progress {})
+pub live progress = @saved.value
+
+// Where the level is in the list of them.
+pub var position = @saved.value.first_unwon() else 0
+pub live level = levels[@position]
+pub var game = @level.new_game()
 pub var playback: Playback? = none
 
 // The latest thing that there is to tell the player.
@@ -34,8 +42,11 @@ pub fn run(vent: Int) {
     return
   }
 
+  if @game.outcome() == :won { record_win(@level.name, @game.bursts_used()) }
   play_back(before, vent)
 }
+
+fn record_win(name: Text, bursts: Int) { @saved.change(it => it.record(name, bursts)) }
 
 action play_back(start: Scene, vent: Int) {
   restart if running
@@ -55,6 +66,13 @@ action play_back(start: Scene, vent: Int) {
 
   @playback = none
   @notice = report.account(start, vent)
+}
+
+pub fn open(chosen: Int) {
+  aim.clear()
+  @position = chosen
+  @game = @level.new_game()
+  start_turn()
 }
 
 pub fn undo() {

@@ -1,0 +1,52 @@
+// The dialog in which the player chooses a cabin.
+import icons { Icon }
+import widgets/dialog { Dialog }
+import ./result { Stars }
+import ./rules/levels { Level, levels }
+import ./rules/progress { most_stars }
+import ./session
+
+pub view Cabins(on.close) {
+  progress = session.progress
+
+  <Dialog class="cabins dark" aria-labelledby="cabins-title" on.close={on.close()}>
+    <header>
+      <h2 id="cabins-title">"Cabins"</h2>
+      <p>"{progress.total_stars()} of {levels.size * most_stars} stars"</p>
+      <button class="ghost icon" aria-label="Close" on.click={on.close()}>
+        <Icon name={icons.x}/>
+      </button>
+    </header>
+    <ol>
+      for i, level in levels key i {
+        <li>
+          <button
+            class="plain"
+            aria-current={session.position == i}
+            autofocus={session.position == i}
+            on.click={
+              session.open(i)
+              on.close()
+            }
+          >
+            <Outline level={level}/>
+            <span>"{i + 1}. {level.name}"</span>
+            <Stars count={progress.stars(level)}/>
+          </button>
+        </li>
+      }
+    </ol>
+  </Dialog>
+}
+
+// A small map, by which to recognize a cabin.
+view Outline(level: Level) {
+  start = level.start()
+
+  <svg class="outline" viewBox="0 0 {start.cabin.width} {start.cabin.height}" aria-hidden="true">
+    <path d={start.cabin.walls.map(wall => "M{wall.x} {wall.y}h1v1h-1z").join("")}/>
+    for i, piece in start.pieces key i {
+      <circle class={piece.kind.name} cx="{piece.square.x}.5" cy="{piece.square.y}.5" r="0.42"/>
+    }
+  </svg>
+}

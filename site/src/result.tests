@@ -1,0 +1,96 @@
+import test_tabs { BrowserTab, css, open_blank_tab, wait }
+import ./pages { drawn_rows, finish_burst, gauges, open_cabin, open_game, run_vents }
+
+with test_tabs
+
+fn card(tab: BrowserTab) -> List<Text> { tab.texts(css(".result h2, .result p")) }
+
+fn stars_on_card(tab: BrowserTab) -> Int { tab.count(css(".result .earned")) }
+
+test "a win at par earns three stars, and Enter goes on to the next cabin" {
+  tab = open_game()
+  run_vents(tab, ["Filter 1", "Filter 1"])
+  expect card(tab) == ["Spotless!", "Clean in 2 bursts. It can't be done in fewer."]
+  expect stars_on_card(tab) == 3 and tab.is_disabled("Filter 1")
+  tab.press("enter")
+  expect tab.texts(css(".briefing small, .briefing h2"))
+    == ["Cabin 2 of 15 · Par 3", "Mind the ring"]
+  expect gauges(tab) == ["5", "3", "Safe"] and card(tab) == []
+}
+
+test "the card waits until the burst has been shown" {
+  tab = open_game()
+  tab.click("Filter 1")
+  tab.click("Filter 1")
+  expect card(tab) == []
+  finish_burst()
+  expect stars_on_card(tab) == 3
+}
+
+test "losing the ring can be taken back" {
+  tab = open_game()
+  open_cabin(tab, "2. Mind the ring")
+  run_vents(tab, ["Filter 1", "Filter 1"])
+  expect card(tab)[0] == "There goes the ring" and gauges(tab) == ["3", "0", "Lost"]
+  expect tab.texts(css(".vent small")) == ["4 caught"]
+  tab.click("Take it back")
+  expect card(tab) == [] and gauges(tab) == ["4", "1", "Safe"]
+}
+
+test "running out of bursts says how much is left" {
+  tab = open_game()
+  open_cabin(tab, "3. Round the table")
+  run_vents(tab, ["Fan 1", "Fan 3", "Fan 1", "Fan 3", "Fan 1"])
+  expect card(tab) == ["Out of bursts", "There's breakfast still afloat: 3 pieces."]
+  tab.click("Start over")
+  expect gauges(tab) == ["5", "3", "Safe"]
+}
+
+test "a wedged clump shelters the ring, and a burst that would move nothing is free" {
+  tab = open_game()
+  open_cabin(tab, "6. The cork")
+  run_vents(tab, ["Filter 1", "Filter 1"])
+  expect drawn_rows(tab, 11, 7) == [".........", ".........", ".....o@..", ".....*...", "........."]
+  expect gauges(tab) == ["4", "2", "Safe"]
+  run_vents(tab, ["Filter 1"])
+  expect gauges(tab) == ["4", "2", "Safe"]
+  expect tab.is_visible("Filter 1 wouldn't move anything.")
+}
+
+test "stars outlast a reload, which opens the first cabin that's still dirty" {
+  tab = open_game()
+  run_vents(tab, ["Filter 1", "Filter 1"])
+  open_cabin(tab, "3. Round the table")
+  run_vents(tab, ["Fan 1", "Filter 2", "Filter 2", "Fan 1", "Filter 2"])
+  tab.reload()
+  expect tab.texts(css(".briefing h2")) == ["Mind the ring"]
+  tab.click("Cabins")
+  expect tab.texts(css(".cabins header p")) == ["4 of 45 stars"]
+}
+
+test "leaving in the middle of a winning burst keeps the win, and none of the playback" {
+  tab = open_game()
+  tab.click("Filter 1")
+  tab.click("Filter 1")
+  open_cabin(tab, "2. Mind the ring")
+  finish_burst()
+  expect card(tab) == [] and gauges(tab) == ["5", "3", "Safe"]
+  expect tab.stored(:local, "progress") == `{"best":{"Good morning":2}}`
+}
+
+test "a vent that a finger aimed at is forgotten in a cabin that has fewer" {
+  tab = open_game()
+  open_cabin(tab, "6. The cork")
+  tab.tap("Filter 4")
+  tab.tap("Cabins")
+  tab.tap(css(".cabins li button", text: "1. Good morning"))
+  wait(400ms)
+  expect tab.count(css(".aimed")) == 0 and gauges(tab) == ["4", "6", "Safe"]
+}
+
+test "saved progress that can't be read is the same as none" {
+  tab = open_blank_tab()
+  tab.store(:local, "progress", "crumbs")
+  tab.visit("/")
+  expect tab.texts(css(".briefing h2")) == ["Good morning"]
+}

@@ -1,0 +1,35 @@
+// The player's best result in each cabin, which is saved in the browser.
+import json { Json }
+import ./levels { Level, levels }
+
+pub const most_stars = 3
+
+// The fewest bursts that each level has been won in, by the level's name.
+pub data Progress { best: Map<Text, Int> = Map() }
+Progress is Json
+
+pub fn Progress.record(edit self, level: Str, bursts: Int) {
+  claim @best.get(level) == min(bursts, (old @best).get(level) else bursts)
+
+  // No result is ever lost or made worse.
+  claim every name, before in old @best { @best.get(name) is some(now) and now <= before }
+
+  @best[level] = min(bursts, @best.get(level) else bursts)
+}
+
+// What a win earns: all the stars at par, and one fewer for each burst over.
+pub fn stars_for(bursts: Int, par: Size) -> Int {
+  claim 1 <= result <= most_stars and (result == most_stars) == (bursts <= par)
+
+  if bursts <= par { 3 } else if bursts == par + 1 { 2 } else { 1 }
+}
+
+// It's 0 for a level that hasn't been won.
+pub fn Progress.stars(self, level: Level) -> Int {
+  @best.get(level.name).map(bursts => stars_for(bursts, level.par)) else 0
+}
+
+pub fn Progress.total_stars(self) -> Int { levels.sum(level => @stars(level)) }
+
+// The position of the first level that hasn't been won.
+pub fn Progress.first_unwon(self) -> Int? { levels.find_where(level => not @best.has(level.name)) }
