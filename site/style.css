@@ -124,7 +124,7 @@ h1 span {
   container-type: size;
 }
 
-#board {
+.board {
   --square: min(100cqw / var(--columns), 100cqh / var(--rows), 6rem);
   width: calc(var(--square) * var(--columns));
   height: calc(var(--square) * var(--rows));
@@ -132,7 +132,13 @@ h1 span {
   -webkit-tap-highlight-color: transparent;
 }
 
-#board.aiming {
+.board canvas {
+  display: block;
+  width: 100%;
+  height: 100%;
+}
+
+.board.aiming {
   cursor: pointer;
 }
 
@@ -265,10 +271,15 @@ h1 span {
 .tools button {
   flex: 1;
   min-height: 2.75rem;
-  padding-inline: 0.5rem;
+  padding-inline: 0.4rem;
+  font-size: 0.92rem;
   border-color: var(--line);
   background: var(--glass);
   touch-action: manipulation;
+}
+
+button.hinted {
+  box-shadow: 0 0 0 3px var(--gold), 0 0 1.2rem var(--gold);
 }
 
 /* The end of a game. The card covers the caption, and as little of the cabin as it can. */

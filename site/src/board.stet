@@ -10,19 +10,25 @@ pub view Board() {
   cabin = session.scene.cabin
 
   <div class="stage">
-    <canvas
-      id="board"
-      role="img"
-      aria-label="The cabin"
+    // The vents' buttons do the same job for a keyboard or a screen reader.
+    <div
+      class="board"
+      class.aiming={aim.forecast is not none}
+      role="presentation"
       style.--columns={cabin.width}
       style.--rows={cabin.height}
-      class.aiming={aim.forecast is not none}
       on.pointerdown={aim.notice_pointer(event)}
       on.pointermove={aim.hover(vent_near(event), event)}
       on.pointerleave={aim.hover(none, event)}
       on.click={aim.press(vent_near(event))}
-      on.mount={await keep_painting(element)}
-    ></canvas>
+    >
+      <canvas
+        id="board"
+        role="img"
+        aria-label="The cabin"
+        on.mount={await keep_painting(element)}
+      ></canvas>
+    </div>
   </div>
 }
 

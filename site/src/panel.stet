@@ -45,6 +45,7 @@ pub view Vents() {
         class.running={session.playback?.vent == i}
         aria-label={cabin.vent_name(i)}
         disabled={session.outcome != :playing}
+        class.hinted={session.hint is some(:run(hinted, _)) and hinted == i}
         class.aimed={aim.forecast?.vent == i}
         on.pointerdown={aim.notice_pointer(event)}
         on.pointerenter={aim.hover(i, event)}
@@ -65,11 +66,18 @@ pub view Tools() {
   is_untouched = session.game.bursts_used() == 0
 
   <div class="tools">
-    <button disabled={is_untouched} on.click={session.undo()}>
+    <button
+      disabled={is_untouched}
+      class.hinted={session.hint is some(:take_back(_))}
+      on.click={session.undo()}
+    >
       <Icon name={icons.undo_2}/>"Undo"
     </button>
     <button disabled={is_untouched} on.click={session.restart()}>
       <Icon name={icons.rotate_ccw}/>"Restart"
+    </button>
+    <button disabled={session.game.outcome() != :playing} on.click={session.ask_for_hint()}>
+      <Icon name={icons.lightbulb}/>"Hint"
     </button>
   </div>
 }

@@ -2,12 +2,16 @@
 import storage
 import ./aim
 import ./rules/game { Outcome }
+import ./rules/hint { Hint, HintSearch }
 import ./rules/levels { levels }
 import ./rules/progress { Progress }
 import ./rules/report
 import ./rules/scene { Scene, steps_per_burst }
 
 const step_time = 340ms
+
+// This much searching takes about as long as a frame.
+const searches_per_pause = 16
 
 // The game takes a burst at once, and the page then shows it a step at a time.
 pub data Playback { vent: Int, before: Scene, after: Scene, began: MonotonicTime }
@@ -23,6 +27,7 @@ pub var playback: Playback? = none
 
 // The latest thing that there is to tell the player.
 pub var notice = ""
+pub var hint: Hint? = none
 
 // What's on the screen, which is behind the game during a playback.
 pub live scene = if @playback is some(step) { step.before } else { @game.scene() }
@@ -43,6 +48,7 @@ pub fn run(vent: Int) {
   }
 
   if @game.outcome() == :won { record_win(@level.name, @game.bursts_used()) }
+  start_turn()
   play_back(before, vent)
 }
 
@@ -51,7 +57,6 @@ fn record_win(name: Text, bursts: Int) { @saved.change(it => it.record(name, bur
 action play_back(start: Scene, vent: Int) {
   restart if running
 
-  @notice = ""
   scenes = start.burst(vent)
   for step in 0..steps_per_burst {
     @playback = Playback {
@@ -85,9 +90,35 @@ pub fn restart() {
   start_turn()
 }
 
+pub fn ask_for_hint() {
+  if @game.outcome() != :playing { return }
+  start_turn()
+  aim.clear()
+  think()
+}
+
+action think() {
+  restart if running
+
+  @notice = "Thinking…"
+  var search = HintSearch(@game)
+  loop {
+    for _ in 0..searches_per_pause {
+      found = search.advance() else continue
+      @hint = found
+      @notice = found.words(@game)
+      return
+    }
+
+    await sleep(1ms)
+  }
+}
+
 // Drops whatever belonged to the scene that has just been left.
 fn start_turn() {
   play_back.stop()
+  think.stop()
   @playback = none
   @notice = ""
+  @hint = none
 }

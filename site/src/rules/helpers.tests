@@ -3,6 +3,7 @@ import ./grid { Square }
 import ./piece { Piece }
 import ./plan
 import ./scene { Scene }
+import ./solver { Search }
 
 // Draws what's afloat as a plan would, but with a clump's crumbs as C and its droplets as D.
 pub fn picture(cabin: Cabin, pieces: [Piece]) -> List<Text> {
@@ -32,3 +33,15 @@ pub fn scene_of(rows: [Str]) -> Scene {
 }
 
 pub fn rows_of(scene: Scene) -> List<Text> { picture(scene.cabin, scene.pieces) }
+
+// Runs a search to its end.
+pub fn solve(start: Scene, limit: Int) -> List<Int>? {
+  var search = Search(start, limit)
+  loop {
+    answer = search.advance() else continue
+    match answer {
+      :winnable(vents) => return vents
+      :hopeless => return none
+    }
+  }
+}

@@ -1,5 +1,5 @@
 import ./game { food_left, is_ring_lost }
-import ./solver { solve }
+import ./helpers { solve }
 
 // Tries every run of bursts, with none of the solver's short cuts.
 fn can_win(scene: Scene, bursts: Int) -> Bool {

@@ -2,30 +2,33 @@
 import ./game { food_left, is_ring_lost }
 import ./scene { Scene }
 
+// `vents` are the fewest to run, in order, that filter all the food and keep the ring.
+pub type Answer = winnable(vents: List<Int>) | hopeless
+
 data Attempt { scene: Scene, vents: List<Int> }
 
-// The fewest vents to run, in order, that filter all the food and keep the ring. It's none if that
-// can't be done within `limit` bursts.
-pub fn solve(start: Scene, limit: Int) -> List<Int>? {
-  if is_ring_lost(start) { return none }
-  if food_left(start) == 0 { return some([]) }
+// A search can take a second or two, so it goes a little at a time, and the page draws in between.
+pub type Search { limit: Int, attempts: Deque<Attempt>, seen: Set<List<(Int, Int, Int)>> }
 
-  var seen = Set.of([afloat_in(start)])
-  var attempts: List<Attempt> = [Attempt { scene: start, vents: [] }]
-  for _ in 0..limit {
-    var longer = List<Attempt>()
-    for attempt in attempts {
-      for vent in 0..start.cabin.vents.size {
-        scene = attempt.scene.after_burst(vent)
-        if is_ring_lost(scene) or seen.has(afloat_in(scene)) { continue }
-        vents = attempt.vents + [vent]
-        if food_left(scene) == 0 { return vents }
-        seen.add(afloat_in(scene))
-        longer.push(Attempt { scene, vents })
-      }
-    }
+// Looks for a way to win within `limit` bursts.
+pub fn Search.new(start: Scene, limit: Int) -> Search {
+  var attempts = Deque<Attempt>()
+  if not is_ring_lost(start) { attempts.push_back(Attempt { scene: start, vents: [] }) }
+  Search { limit, attempts, seen: Set.of([afloat_in(start)]) }
+}
 
-    attempts = longer
+// Takes the shortest attempt one burst further in each way. It's none while there's more to do.
+pub fn Search.advance(edit self) -> Answer? {
+  attempt = @attempts.pop_front() else return :hopeless
+  if food_left(attempt.scene) == 0 { return :winnable(attempt.vents) }
+  if attempt.vents.size >= @limit { return none }
+  for vent in 0..attempt.scene.cabin.vents.size {
+    scene = attempt.scene.after_burst(vent)
+    if is_ring_lost(scene) or @seen.has(afloat_in(scene)) { continue }
+    vents = attempt.vents + [vent]
+    if food_left(scene) == 0 { return :winnable(vents) }
+    @seen.add(afloat_in(scene))
+    @attempts.push_back(Attempt { scene, vents })
   }
 
   none

@@ -1,4 +1,4 @@
-import ./helpers { scene_of }
+import ./helpers { scene_of, solve }
 
 test "the solver goes by the fan when the filter alone would take the ring" {
   scene = scene_of(["#*......#", "F...#....", "*..@#....", "....#...V", "#*......#"])
