@@ -451,3 +451,175 @@ svg.outline {
 .outline .crumb { fill: #f0c987; }
 .outline .droplet { fill: #ff5d93; }
 .outline .ring { fill: none; stroke: #ffe873; stroke-width: 0.25; }
+
+.help {
+  width: min(56rem, 100vw - 1.5rem);
+  max-width: none;
+}
+
+.help ul {
+  display: grid;
+  grid-template-columns: repeat(auto-fit, minmax(min(22rem, 100%), 1fr));
+  gap: 1.25rem 1.5rem;
+  padding: 0;
+  list-style: none;
+}
+
+.help li {
+  display: flex;
+  align-items: start;
+  gap: 0.75rem;
+  margin: 0;
+}
+
+.help canvas {
+  flex: none;
+  width: min(9rem, 26vw);
+  border-radius: 0.6rem;
+  background: #111c33;
+}
+
+.help h3 {
+  margin: 0 0 0.2rem;
+  font-size: 1rem;
+}
+
+.help p {
+  color: var(--soft);
+  font-size: 0.88rem;
+}
+
+.help li p {
+  margin: 0;
+}
+
+.help dl.shortcuts {
+  display: block;
+  columns: 12rem;
+  font-size: 0.88rem;
+}
+
+/* An upright screen has the cabin in the middle, and the buttons within reach of a thumb. */
+
+@media (max-aspect-ratio: 1), (max-width: 36rem) {
+  .sky {
+    object-position: 30% 100%;
+  }
+
+  .game {
+    padding: 0.5rem 0.6rem 0.75rem;
+  }
+
+  .game > header button {
+    min-width: 2.75rem;
+    min-height: 2.75rem;
+  }
+
+  .game > main {
+    grid-template:
+      "briefing" auto
+      "gauges" auto
+      "stage" minmax(min(66vw, 40dvh), 1fr)
+      "caption" 3.1rem
+      "controls" auto
+      / minmax(0, 1fr);
+    gap: 0.5rem;
+  }
+
+  .briefing h2 {
+    margin: 0 0 0.2rem;
+    font-size: 1.35rem;
+  }
+
+  .briefing p,
+  .caption {
+    font-size: 0.87rem;
+    line-height: 1.3;
+  }
+
+  .gauges {
+    grid-template-columns: 1fr auto auto;
+    padding: 0.4rem 0.8rem;
+  }
+
+  .gauges dd {
+    gap: 0.15rem;
+    font-size: 1.1rem;
+  }
+
+  .bursts {
+    grid-column: auto;
+  }
+
+  .controls {
+    gap: 0.5rem;
+  }
+
+  .vents {
+    grid-template-columns: none;
+    grid-auto-columns: 1fr;
+    grid-auto-flow: column;
+    gap: 0.35rem;
+  }
+
+  .vent {
+    grid-template-columns: auto auto;
+    justify-content: center;
+    gap: 0.1rem 0.3rem;
+    padding: 0.3rem 0.2rem;
+    font-size: 0.87rem;
+  }
+
+  .vent b {
+    width: 1.45rem;
+    height: 1.45rem;
+  }
+
+  .vent.filter b {
+    grid-row: auto;
+  }
+
+  .vent small {
+    grid-column: 1 / -1;
+    text-align: center;
+  }
+
+  .result {
+    grid-area: caption / 1 / controls / 2;
+    place-self: stretch;
+    gap: 0.5rem 1rem;
+    padding: 0.6rem;
+    text-align: center;
+  }
+
+  .result h2 {
+    font-size: 1.2rem;
+  }
+
+  .result .stars {
+    font-size: 1.4rem;
+  }
+}
+
+/* A phone on its side has little height, so the controls shrink. */
+
+@media (min-aspect-ratio: 1) and (max-height: 34rem) {
+  :root {
+    font-size: 70%;
+  }
+
+  .game {
+    padding-block: 0.25rem;
+  }
+
+  .game > main {
+    row-gap: 0.4rem;
+  }
+}
+
+@media (prefers-reduced-motion: reduce) {
+  .result,
+  .result .earned {
+    animation: none;
+  }
+}

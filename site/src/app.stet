@@ -3,29 +3,54 @@ import icons { Icon }
 import ./aim
 import ./board { Board, Sky }
 import ./cabins { Cabins }
+import ./help { Help }
+import ./keys
 import ./panel { Briefing, Gauges, Tools, Vents }
 import ./result { Result }
 import ./session
 
-var is_choosing_cabin = false
+type Popup = cabins | help
+
+var popup: Popup? = none
+
+fn handle_key(event: KeyEvent) {
+  aim.notice_keyboard()
+  chosen = keys.action_for(event) else return
+  match chosen {
+    :run(vent) => session.run(vent)
+    :undo => session.undo()
+    :restart => session.restart()
+    :hint => session.ask_for_hint()
+    :cabins => @popup = :cabins
+    :help => @popup = :help
+  }
+}
 
 view Page() {
-  <div class="game dark" on.keydown={aim.notice_keyboard()}>
+  <div class="game dark" on.keydown={handle_key(event)}>
     <Sky/>
-    <header>
-      <h1>"Crumbs " <span>"in"</span> " Orbit"</h1>
-      <button class="ghost" on.click={@is_choosing_cabin = true}>
-        <Icon name={icons.layout_grid}/>"Cabins"
-      </button>
-    </header>
+    <Header/>
     <main>
       <Briefing/>
       <Gauges/>
       <Board/>
       <p class="caption" role="status"><span>{aim.words else session.notice}</span></p>
       <div class="controls"><Vents/><Tools/></div>
-      <Result on.choose_cabin={@is_choosing_cabin = true}/>
+      <Result on.choose_cabin={@popup = :cabins}/>
     </main>
-    if @is_choosing_cabin { <Cabins on.close={@is_choosing_cabin = false}/> }
+    if @popup == :cabins { <Cabins on.close={@popup = none}/> }
+    if @popup == :help { <Help on.close={@popup = none}/> }
   </div>
+}
+
+view Header() {
+  <header>
+    <h1>"Crumbs " <span>"in"</span> " Orbit"</h1>
+    <button class="ghost" aria-label="Cabins" on.click={@popup = :cabins}>
+      <Icon name={icons.layout_grid}/><span class="wide-only">"Cabins"</span>
+    </button>
+    <button class="ghost" aria-label="How to play" on.click={@popup = :help}>
+      <Icon name={icons.circle_question_mark}/><span class="wide-only">"How to play"</span>
+    </button>
+  </header>
 }

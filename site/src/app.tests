@@ -1,5 +1,7 @@
 import test_tabs { css, wait }
-import ./pages { caption, drawn_rows, finish_burst, gauges, open_game, run_vents }
+import ./pages {
+  caption, color_on, drawn_rows, finish_burst, gauges, open_cabin, open_game, run_vents,
+}
 
 with test_tabs
 
@@ -49,4 +51,24 @@ test "impatient presses each run one burst, and none after the game is over" {
   expect gauges(tab) == ["2", "0", "Safe"]
   tab.click("Restart")
   expect gauges(tab) == ["4", "6", "Safe"]
+}
+
+test "the widest cabin and its four vents fit a phone, upright or on its side" {
+  (width, height) = each((360, 680), (844, 390))
+  tab = open_game()
+  tab.resize(width, height)
+  open_cabin(tab, "15. The wedding breakfast")
+  expect not tab.overflows_horizontally(css("html, .vent, .tools button"))
+  (board, tools) = (tab.bounding_box(css("#board")), tab.bounding_box(css(".tools")))
+  expect board.width > 300.0 and (board.width / 13.0).is_near(board.height / 9.0, 0.1)
+  expect not board.overlaps(tools) and tools.y + tools.height <= F64(height)
+}
+
+test "with less motion asked for, the picture holds still between bursts" {
+  tab = open_game()
+  tab.set_reduced_motion(true)
+  wait(400ms)
+  edge_of_ring = color_on(tab, 11, 8.78, 3.5)
+  wait(1s)
+  expect color_on(tab, 11, 8.78, 3.5) == edge_of_ring
 }

@@ -50,7 +50,10 @@ fn keep_painting(canvas: HTMLCanvasElement) {
     pen.reset_transform()
     pen.clear_rect(0, 0, canvas.width, canvas.height)
     pen.scale(F64(canvas.width) / F64(cabin.width), F64(canvas.height) / F64(cabin.height))
-    paint(pen, milliseconds / 1000.0)
+
+    // For someone who has asked for less motion, nothing moves between bursts.
+    is_calm = Window.matches_media("(prefers-reduced-motion: reduce)")
+    paint(pen, if is_calm { 0.0 } else { milliseconds / 1000.0 })
   }
 }
 

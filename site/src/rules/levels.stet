@@ -18,8 +18,8 @@ pub fn Level.new_game(self) -> Game { Game(@start(), @par + spare_bursts) }
 pub const levels: List<Level> = [
   Level {
     name: "Good morning",
-    lesson: "Breakfast is loose. "
-      + "Run the filter to draw it in. Every burst pulls everything three squares.",
+    lesson: "Breakfast is loose! Press the green filter to pull everything three squares toward it. "
+      + "Catch all the food, but not the ring.",
     par: 2,
     drawing: """
        #########
@@ -169,7 +169,7 @@ pub const levels: List<Level> = [
   },
   Level {
     name: "Three rooms",
-    lesson: "Either filter will do for the food. Both will do for the ring.",
+    lesson: "Either filter will take the food, and either would take the ring.",
     par: 6,
     drawing: """
        ###########

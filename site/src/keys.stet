@@ -1,0 +1,31 @@
+// The keyboard's shortcuts.
+import widgets/shortcuts { Command, Keys }
+import ./session
+
+pub type Action = run(vent: Int) | undo | restart | hint | cabins | help
+
+const vent_keys: List<Keys> = ["1", "2", "3", "4"]
+
+const other_shortcuts: List<Command<Action>> = [
+  Command { id: :undo, label: "Undo", keys: "z" },
+  Command { id: :restart, label: "Restart", keys: "r" },
+  Command { id: :hint, label: "Hint", keys: "h" },
+  Command { id: :cabins, label: "Cabins", keys: "c" },
+  Command { id: :help, label: "How to play", keys: "?" },
+]
+
+pub live shortcuts_now = List.filled_by(session.scene.cabin.vents.size, vent => {
+  Command {
+    id: Action.run(vent),
+    label: session.scene.cabin.vent_name(vent),
+    keys: vent_keys[vent],
+  }
+}) + other_shortcuts
+
+var listener = shortcuts.Listener()
+
+// A key that's held down acts only once, so that it doesn't spend every burst.
+pub fn action_for(event: KeyEvent) -> Action? {
+  if event.repeat { return none }
+  @listener.press(event, @shortcuts_now)
+}

@@ -1,0 +1,39 @@
+import test_tabs { css, role }
+import ./pages { caption, finish_burst, gauges, open_cabin, open_game }
+
+with test_tabs
+
+test "a whole cabin can be played by the keys" {
+  tab = open_game()
+  open_cabin(tab, "2. Mind the ring")
+  for key in ["1", "1", "z", "z", "2", "r", "h"] { tab.press(key) }
+  expect caption(tab) == "Try Fan 2. You can win in 3 more bursts."
+  for key in ["2", "1", "1"] { tab.press(key) }
+  finish_burst()
+  expect tab.is_visible("Spotless!")
+  tab.press("z")
+  expect not tab.is_visible("Spotless!") and gauges(tab)[0] == "3"
+}
+
+test "a key that's held runs one burst, and a vent that isn't there runs none" {
+  tab = open_game()
+  tab.press("4")
+  expect gauges(tab)[0] == "4"
+  tab.key_down("1")
+  tab.key_repeat("1")
+  tab.key_up("1")
+  expect gauges(tab)[0] == "3"
+}
+
+test "keys do nothing to the game behind a dialog, and work again once it's closed" {
+  tab = open_game()
+  tab.press("?")
+  expect tab.is_visible(role(:dialog, "How to play")) and tab.count(css(".help li")) == 4
+  tab.press("1")
+  tab.press("escape")
+  expect gauges(tab)[0] == "4"
+  tab.press("1")
+  expect gauges(tab)[0] == "3"
+  tab.press("c")
+  expect tab.is_visible(role(:dialog, "Cabins"))
+}
