@@ -8,6 +8,7 @@ import ./keys
 import ./panel { Briefing, Gauges, Tools, Vents }
 import ./result { Result }
 import ./session
+import ./sound
 
 type Popup = cabins | help
 
@@ -22,6 +23,7 @@ fn handle_key(event: KeyEvent) {
     :restart => session.restart()
     :hint => session.ask_for_hint()
     :cabins => @popup = :cabins
+    :sound => sound.toggle()
     :help => @popup = :help
   }
 }
@@ -51,6 +53,15 @@ view Header() {
     </button>
     <button class="ghost" aria-label="How to play" on.click={@popup = :help}>
       <Icon name={icons.circle_question_mark}/><span class="wide-only">"How to play"</span>
+    </button>
+    <button
+      class="ghost icon"
+      role="switch"
+      aria-label="Sound"
+      aria-checked={sound.is_on}
+      on.click={sound.toggle()}
+    >
+      <Icon name={if sound.is_on { icons.volume_2 } else { icons.volume_x }}/>
     </button>
   </header>
 }

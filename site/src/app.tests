@@ -72,3 +72,13 @@ test "with less motion asked for, the picture holds still between bursts" {
   wait(1s)
   expect color_on(tab, 11, 8.78, 3.5) == edge_of_ring
 }
+
+test "the sound can be switched off, and stays off" {
+  tab = open_game()
+  expect tab.attribute("Sound", "aria-checked") == "true"
+  tab.click("Sound")
+  tab.reload()
+  expect tab.attribute("Sound", "aria-checked") == "false"
+  tab.press("m")
+  expect tab.attribute("Sound", "aria-checked") == "true"
+}

@@ -4,6 +4,7 @@ import ./aim
 import ./art/pen { center_of }
 import ./art/picture
 import ./art/sky
+import ./effects
 import ./session
 
 pub view Board() {
@@ -54,6 +55,7 @@ fn keep_painting(canvas: HTMLCanvasElement) {
     // For someone who has asked for less motion, nothing moves between bursts.
     is_calm = Window.matches_media("(prefers-reduced-motion: reduce)")
     paint(pen, if is_calm { 0.0 } else { milliseconds / 1000.0 })
+    if not is_calm { effects.draw(pen) }
   }
 }
 

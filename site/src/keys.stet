@@ -2,7 +2,7 @@
 import widgets/shortcuts { Command, Keys }
 import ./session
 
-pub type Action = run(vent: Int) | undo | restart | hint | cabins | help
+pub type Action = run(vent: Int) | undo | restart | hint | cabins | sound | help
 
 const vent_keys: List<Keys> = ["1", "2", "3", "4"]
 
@@ -11,6 +11,7 @@ const other_shortcuts: List<Command<Action>> = [
   Command { id: :restart, label: "Restart", keys: "r" },
   Command { id: :hint, label: "Hint", keys: "h" },
   Command { id: :cabins, label: "Cabins", keys: "c" },
+  Command { id: :sound, label: "Sound on or off", keys: "m" },
   Command { id: :help, label: "How to play", keys: "?" },
 ]
 

@@ -1,12 +1,15 @@
 // The level that's being played, and what the player can do to it.
 import storage
 import ./aim
+import ./effects
+import ./rules/events { celebration, events_between }
 import ./rules/game { Outcome }
 import ./rules/hint { Hint, HintSearch }
 import ./rules/levels { levels }
 import ./rules/progress { Progress }
 import ./rules/report
 import ./rules/scene { Scene, steps_per_burst }
+import ./sound
 
 const step_time = 340ms
 
@@ -57,6 +60,7 @@ fn record_win(name: Text, bursts: Int) { @saved.change(it => it.record(name, bur
 action play_back(start: Scene, vent: Int) {
   restart if running
 
+  sound.whoosh()
   scenes = start.burst(vent)
   for step in 0..steps_per_burst {
     @playback = Playback {
@@ -67,10 +71,12 @@ action play_back(start: Scene, vent: Int) {
     }
 
     await sleep(step_time)
+    effects.show(events_between(scenes[step], scenes[step + 1]))
   }
 
   @playback = none
   @notice = report.account(start, vent)
+  if @game.outcome() == :won { effects.show(celebration(@game.scene())) }
 }
 
 pub fn open(chosen: Int) {
@@ -118,6 +124,7 @@ action think() {
 fn start_turn() {
   play_back.stop()
   think.stop()
+  effects.clear()
   @playback = none
   @notice = ""
   @hint = none
