@@ -438,6 +438,20 @@ dialog > header h2 {
   border-color: var(--gold);
 }
 
+.surprise {
+  flex-wrap: wrap;
+  width: 100%;
+  height: auto;
+  min-height: 3rem;
+  background: #22355a;
+  font-weight: 700;
+}
+
+.surprise small {
+  color: var(--soft);
+  font-weight: 400;
+}
+
 .cabins .stars {
   font-size: 1rem;
 }

@@ -25,7 +25,7 @@ pub view Cabins(on.close) {
             aria-current={session.position == i}
             autofocus={session.position == i}
             on.click={
-              session.open(i)
+              session.open(level)
               on.close()
             }
           >
@@ -36,6 +36,15 @@ pub view Cabins(on.close) {
         </li>
       }
     </ol>
+    <button
+      class="surprise"
+      on.click={
+        session.open_surprise()
+        on.close()
+      }
+    >
+      <Icon name={icons.dices}/>"Surprise spill" <small>"A new puzzle every time"</small>
+    </button>
   </Dialog>
 }
 

@@ -7,7 +7,10 @@ import ./session
 
 pub view Briefing() {
   <section class="briefing">
-    <small>"Cabin {session.position + 1} of {levels.size} · Par {session.level.par}"</small>
+    <small>
+      if session.position is some(position) { "Cabin {position + 1} of {levels.size} · " }
+      "Par {session.level.par}"
+    </small>
     <h2>{session.level.name}</h2>
     <p>{session.level.lesson}</p>
   </section>

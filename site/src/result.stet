@@ -23,6 +23,7 @@ pub view Result(on.choose_cabin) {
 view Victory(on.choose_cabin) {
   (bursts, par) = (session.game.bursts_used(), session.level.par)
   is_last = session.position == levels.size - 1
+  next = if session.position is some(position) { levels.get(position + 1) } else { none }
 
   <section class="result won" aria-labelledby="result-title">
     <Stars count={stars_for(bursts, par)}/>
@@ -37,11 +38,15 @@ view Victory(on.choose_cabin) {
     </div>
     <footer>
       <button on.click={session.restart()}>"Play again"</button>
-      if is_last {
+      if next is some(level) {
+        <button class="primary" autofocus on.click={session.open(level)}>
+          "Next cabin" <Icon name={icons.arrow_right}/>
+        </button>
+      } else if is_last {
         <button class="primary" autofocus on.click={on.choose_cabin()}>"See your stars"</button>
       } else {
-        <button class="primary" autofocus on.click={session.open(session.position + 1)}>
-          "Next cabin" <Icon name={icons.arrow_right}/>
+        <button class="primary" autofocus on.click={session.open_surprise()}>
+          if session.is_spilling { "Spilling…" } else { "Spill another" }
         </button>
       }
     </footer>

@@ -5,10 +5,11 @@ import ./effects
 import ./rules/events { celebration, events_between }
 import ./rules/game { Outcome }
 import ./rules/hint { Hint, HintSearch }
-import ./rules/levels { levels }
+import ./rules/levels { Level, levels }
 import ./rules/progress { Progress }
 import ./rules/report
 import ./rules/scene { Scene, steps_per_burst }
+import ./rules/spill { SpillSearch }
 import ./sound
 
 const step_time = 340ms
@@ -22,9 +23,7 @@ pub data Playback { vent: Int, before: Scene, after: Scene, began: MonotonicTime
 live saved = storage.slot("progress", Progress {})
 pub live progress = @saved.value
 
-// Where the level is in the list of them.
-pub var position = @saved.value.first_unwon() else 0
-pub live level = levels[@position]
+pub var level = levels[@saved.value.first_unwon() else 0]
 pub var game = @level.new_game()
 pub var playback: Playback? = none
 
@@ -32,9 +31,13 @@ pub var playback: Playback? = none
 pub var notice = ""
 pub var hint: Hint? = none
 
+// Where the level is in the list of them, which a surprise spill isn't in.
+pub live position = levels.find(@level)
+
 // What's on the screen, which is behind the game during a playback.
 pub live scene = if @playback is some(step) { step.before } else { @game.scene() }
 pub live outcome: Outcome = if @playback is none { @game.outcome() } else { :playing }
+pub live is_spilling = spill.running
 pub live is_waiting = @playback is none and @game.outcome() == :playing
 
 // How much of the step has been shown, from 0 to 1.
@@ -50,7 +53,10 @@ pub fn run(vent: Int) {
     return
   }
 
-  if @game.outcome() == :won { record_win(@level.name, @game.bursts_used()) }
+  if @game.outcome() == :won and @position is not none {
+    record_win(@level.name, @game.bursts_used())
+  }
+
   start_turn()
   play_back(before, vent)
 }
@@ -79,11 +85,33 @@ action play_back(start: Scene, vent: Int) {
   if @game.outcome() == :won { effects.show(celebration(@game.scene())) }
 }
 
-pub fn open(chosen: Int) {
+pub fn open(chosen: Level) {
   aim.clear()
-  @position = chosen
-  @game = @level.new_game()
+  @level = chosen
+  @game = chosen.new_game()
   start_turn()
+}
+
+// This takes a moment. If the player goes on with the old level meanwhile, they keep it.
+pub fn open_surprise() {
+  start_turn()
+  spill()
+}
+
+action spill() {
+  restart if running
+
+  @notice = "Spilling breakfast…"
+  var search = SpillSearch(Random.below(1_000_000_000))
+  loop {
+    for _ in 0..searches_per_pause {
+      found = search.advance() else continue
+      open(found)
+      return
+    }
+
+    await sleep(1ms)
+  }
 }
 
 pub fn undo() {
@@ -124,6 +152,7 @@ action think() {
 fn start_turn() {
   play_back.stop()
   think.stop()
+  spill.stop()
   effects.clear()
   @playback = none
   @notice = ""
