@@ -2,6 +2,7 @@
 import ./cabin { Cabin }
 import ./grid { Square }
 import ./piece { Piece }
+import ./sticking { are_joined }
 
 // Whatever lands on a filter goes in, whether or not that's the running vent, and takes the rest
 // of its clump with it.
@@ -35,7 +36,9 @@ pub spec fn is_swallowed(before: Piece, after: Piece, cabin: Cabin, all: [Piece]
   after == Piece { ..before, state: after.state }
     and before.is_afloat()
     and after.is_within(cabin)
-    and covers(before, cabin.vents[vent].square, all)
+    and any other in all {
+      other.is_at(cabin.vents[vent].square) and (other == before or are_joined(other, before))
+    }
 }
 
 fn filter_under(piece: Piece, cabin: Cabin, pieces: [Piece]) -> Int? {

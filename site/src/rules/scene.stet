@@ -6,12 +6,20 @@ import ./drift { drift, is_step_nearer, takes_first_free_way }
 import ./filters { swallow }
 import ./piece { Piece, is_sound }
 import ./plan { Plan }
-import ./sticking { stick }
+import ./sticking { are_joined, is_bond, stick }
 
 pub const steps_per_burst = 3
 
 pub type Scene { pub readonly cabin: Frozen<Cabin>, pub readonly pieces: List<Piece> }
-  claim is_sound(@cabin, @pieces)
+  claim is_sound(@cabin, @pieces) and is_settled(@cabin, @pieces)
+
+// Every crumb is in one clump with each droplet that it touches, and nothing floats over a filter.
+spec fn is_settled(cabin: Cabin, pieces: [Piece]) -> Bool {
+  every a in pieces {
+    (every b in pieces { not is_bond(a, b) or are_joined(a, b) })
+      and every vent in cabin.vents { vent.kind == :fan or not a.is_at(vent.square) }
+  }
+}
 
 // It's none if a piece is outside the cabin, or on top of another.
 pub fn Scene.of(plan: Plan) -> Scene? {
@@ -60,6 +68,7 @@ pub fn Scene.step(self, vent: Int) -> Scene {
 fn settle(cabin: Cabin, pieces: [Piece]) -> List<Piece> {
   proved require is_sound(cabin, pieces)
   claim result.size == pieces.size and is_sound(cabin, result) and keeps_shapes(pieces, result)
+  claim is_settled(cabin, result)
   claim every i, piece in pieces {
     result[i] == Piece { ..piece, state: result[i].state }
       and (piece.is_afloat() or result[i] == piece)
