@@ -1,0 +1,76 @@
+import test_tabs { BrowserTab, css, role, wait }
+import ./pages { color_on, finish_burst, gauges, open_cabin, open_game, run_vents }
+
+with test_tabs
+
+// The keys that win each cabin at par. Apart from the first, they were found by a separate program.
+const solutions: List<Text> = [
+  "11", "211", "212", "312", "122", "1124", "1312", "13434", "13222", "31224", "124323", "132344",
+  "113333", "3442142", "1241332",
+]
+
+test "the whole game can be played through, for every star" {
+  set_time_limit(120s)
+  tab = open_game()
+  tab.set_frame_rate(1)
+  for i, keys in solutions {
+    for key in keys.chars { tab.press("{key}") }
+    finish_burst()
+    expect gauges(tab) == ["2", "0", "Safe"]
+    if i < solutions.size - 1 { tab.click("Next cabin") }
+  }
+
+  expect tab.is_visible("You may kiss the astronaut")
+  tab.click("See your stars")
+  expect tab.is_visible("45 of 45 stars") and tab.count(role(:img, "3 of 3 stars")) >= 15
+}
+
+fn is_red_at(tab: BrowserTab, x: F64, y: F64) -> Bool {
+  color = color_on(tab, 11, x, y)
+  color.r > 240 and color.g < 110 and color.b < 90
+}
+
+// The corner of a square is bare floor, which is dimmed where the air is still.
+fn is_still(tab: BrowserTab, x: F64, y: F64) -> Bool { color_on(tab, 11, x + 0.2, y + 0.2).b < 60 }
+
+test "a forecast marks the wall that a clump is wedged on, and dims the air that it shuts off" {
+  tab = open_game()
+  open_cabin(tab, "6. The cork")
+  run_vents(tab, ["Filter 1", "Filter 1"])
+  expect not is_red_at(tab, 6.0, 4.5) and not is_still(tab, 8.0, 1.0)
+  tab.hover("Filter 1")
+  wait(400ms)
+  expect is_red_at(tab, 6.0, 4.5) and not is_red_at(tab, 6.0, 3.5)
+  expect is_still(tab, 8.0, 1.0) and not is_still(tab, 3.0, 4.0)
+}
+
+test "a forecast crosses out the filter that would take the ring" {
+  tab = open_game()
+  open_cabin(tab, "2. Mind the ring")
+  tab.hover("Filter 1")
+  wait(400ms)
+  expect not is_red_at(tab, 1.5, 2.5)
+  tab.click("Filter 1")
+  finish_burst()
+  expect is_red_at(tab, 1.5, 2.5) and tab.is_visible("Careful! Filter 1 would lose the ring.")
+}
+
+// With less motion, an arrow rests with its tip 0.16 of a square from the middle.
+fn arrow_on(tab: BrowserTab, x: F64, y: F64) -> Text {
+  tips = [("up", 0.5, 0.34), ("right", 0.66, 0.5), ("down", 0.5, 0.66), ("left", 0.34, 0.5)]
+  tips.filter(tip => color_on(tab, 11, x + tip.1, y + tip.2).g > 100).map(tip => tip.0).join(" ")
+}
+
+test "the arrows show the way that a piece would go" {
+  tab = open_game()
+  tab.set_reduced_motion(true)
+  tab.hover("Filter 1")
+  wait(400ms)
+  expect [arrow_on(tab, 8.0, 1.0), arrow_on(tab, 9.0, 3.0), arrow_on(tab, 8.0, 5.0)]
+    == ["down", "left", "up"]
+}
+
+test "pressing things at random breaks nothing" {
+  set_time_limit(120s)
+  open_game().run_random_steps(60)
+}
