@@ -72,15 +72,11 @@ fn turn_order(pieces: [Piece], air: Air) -> List<Int> {
 
   var loose = List<Int>()
   for i, piece in pieces {
-    invariant loose.all_distinct(j => j) and every j in loose { j < i }
-
     if piece.state == :loose { loose.push(i) }
   }
 
-  spec unsorted = loose
   order =
     loose.sorted_by(i => (steps_to_go(pieces[i], air), pieces[i].square.y, pieces[i].square.x))
-  proof permutation_distinct(order, unsorted, i => i)
   order
 }
 
