@@ -1,5 +1,7 @@
 import test_tabs { BrowserTab, css, open_blank_tab, wait }
-import ./pages { drawn_rows, finish_burst, gauges, open_cabin, open_game, run_vents }
+import ./pages {
+  drawn_rows, finish_burst, gauges, open_cabin, open_game, point_at_square, run_vents,
+}
 
 with test_tabs
 
@@ -62,10 +64,12 @@ test "stars outlast a reload, which opens the first cabin that's still dirty" {
   run_vents(tab, ["Filter 1", "Filter 1"])
   open_cabin(tab, "3. Round the table")
   run_vents(tab, ["Fan 1", "Filter 2", "Filter 2", "Fan 1", "Filter 2"])
+  expect card(tab)[1] == "Clean in 5 bursts. It can be done in 3." and stars_on_card(tab) == 1
   tab.reload()
   expect tab.texts(css(".briefing h2")) == ["Mind the ring"]
   tab.click("Cabins")
   expect tab.texts(css(".cabins header p")) == ["4 of 45 stars"]
+  expect [1, 2, 3].map(n => tab.count(css(".cabins li:nth-child({n}) .earned"))) == [3, 0, 1]
 }
 
 test "leaving in the middle of a winning burst keeps the win, and none of the playback" {
@@ -93,4 +97,16 @@ test "saved progress that can't be read is the same as none" {
   tab.store(:local, "progress", "crumbs")
   tab.visit("/")
   expect tab.texts(css(".briefing h2")) == ["Good morning"]
+}
+
+test "each filter counts its own catch, and is the one that's run from the picture" {
+  tab = open_game()
+  open_cabin(tab, "6. The cork")
+  run_vents(tab, ["Filter 1", "Filter 1", "Fan 2"])
+  expect tab.texts(css(".vent small")) == ["2 caught", "0 caught"]
+  point_at_square(tab, 11, 7.0, 5.0)
+  tab.pointer_down()
+  tab.pointer_up()
+  finish_burst()
+  expect tab.texts(css(".vent small")) == ["2 caught", "2 caught"] and card(tab)[0] == "Spotless!"
 }

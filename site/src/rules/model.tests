@@ -1,4 +1,4 @@
-// A second, slow version of the rules, written from README.md. It knows only what's on each square,
+// A second, slow version of the rules that README.md gives. It knows only what's on each square,
 // and finds the clumps afresh at every step, so it shares nothing with the real code.
 import random
 import ./helpers { rows_of, scene_of }
