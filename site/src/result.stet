@@ -6,6 +6,8 @@ import ./rules/progress { most_stars, stars_for }
 import ./session
 
 pub view Result(on.choose_cabin) {
+  leftovers = food_left(session.scene).with_noun("piece", "pieces")
+
   match session.outcome {
     :playing => {}
     :won => <Victory on.choose_cabin={on.choose_cabin()}/>
@@ -15,7 +17,7 @@ pub view Result(on.choose_cabin) {
     />
     :out_of_bursts => <Defeat
       title="Out of bursts"
-      detail="There's breakfast still afloat: {food_left(session.scene).with_noun("piece", "pieces")}."
+      detail="There's breakfast still afloat: {leftovers}."
     />
   }
 }
