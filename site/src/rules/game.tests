@@ -47,3 +47,35 @@ test "restart goes back to the first scene" {
   game.restart()
   expect rows_of(game.scene()) == ["F.......*@...V"] and game.bursts_left() == 3
 }
+
+type Move = run_filter | run_fan | undo | restart
+
+test "whatever is run or undone, the bursts that are left are the limit less those that stand" (
+  limit: u8,
+  moves: List<Move>,
+) {
+  // The crumb is too far from the filter for these limits, and the ring is shut in.
+  var game = game_of("@#F" + ".".repeat(40) + "*.V", burst_limit: limit % 12), standing = 0
+  for move in moves {
+    match move {
+      :run_filter | :run_fan => {
+        game.run(if move == :run_filter { 0 } else { 1 }) catch refusal {
+          expect (refusal == :game_over) == (standing == limit % 12)
+          continue
+        }
+
+        standing += 1
+      }
+      :undo => {
+        game.undo()
+        standing = max(standing - 1, 0)
+      }
+      :restart => {
+        game.restart()
+        standing = 0
+      }
+    }
+
+    expect game.bursts_used() == standing and game.bursts_left() == Int(limit % 12) - standing
+  }
+}

@@ -13,7 +13,11 @@ pub fn Level.start(self) -> Scene {
   Scene.of(plan.read(@drawing)) else panic("a drawing has one piece to a square")
 }
 
-pub fn Level.new_game(self) -> Game { Game(@start(), @par + spare_bursts) }
+pub fn Level.new_game(self) -> Game {
+  claim result.burst_limit == @par + 2 and result.scenes == [@start()]
+
+  Game(@start(), @par + spare_bursts)
+}
 
 pub const levels: List<Level> = [
   Level {

@@ -18,6 +18,10 @@ test "every level can be won in par, and in no fewer" {
   for vent in solve(level.start(), level.par) else [] { game.run(vent) }
   expect game.outcome() == :won and game.bursts_used() == level.par
   expect not can_win(level.start(), level.par - 1)
+  game.undo()
+  expect game.bursts_left() == 3
+  game.restart()
+  expect game == level.new_game()
 }
 
 test "every level is walled in, has one ring and up to four vents, and starts with nothing stuck" {

@@ -47,6 +47,11 @@ pub spec fn follows(before: Scene, after: Scene) -> Bool {
     }
 }
 
+pub proof fn follows_in_turn(first: Scene, second: Scene, third: Scene) {
+  require follows(first, second) and follows(second, third)
+  claim follows(first, third)
+}
+
 // One step of a burst: loose pieces drift, clumps follow, and then things stick and are swallowed.
 pub fn Scene.step(self, vent: Int) -> Scene {
   claim follows(self, result)
