@@ -93,7 +93,10 @@ pub fn Scene.burst(self, vent: Int) -> List<Scene> {
   scenes
 }
 
+// The game and the solver go by this, and the forecast and the playback by `burst`.
 pub fn Scene.after_burst(self, vent: Int) -> Scene {
+  claim result == @step(vent).step(vent).step(vent)
+  claim @burst(vent).last() == result
   claim follows(self, result)
 
   @burst(vent)[steps_per_burst]

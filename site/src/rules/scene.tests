@@ -4,6 +4,7 @@ import ./plan
 test "a burst is three steps" {
   frames = scene_of(["V....*"]).burst(0).map(scene => rows_of(scene)[0])
   expect frames == ["V....*", "V...*.", "V..*..", "V.*..."]
+  expect rows_of(scene_of(["V....*"]).after_burst(0)) == ["V.*..."]
 }
 
 test "pieces queue at a fan, and stick there" {
