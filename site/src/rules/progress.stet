@@ -14,22 +14,36 @@ pub fn Progress.record(edit self, level: Str, bursts: Int) {
   // No result is ever lost or made worse.
   claim every name, before in old @best { @best.get(name) is some(now) and now <= before }
 
+  // No other level gains a result, or has its own changed.
+  claim every name, now in @best { name == level or (old @best).get(name) == now }
+
   @best[level] = min(bursts, @best.get(level) else bursts)
 }
 
 // What a win earns: all the stars at par, and one fewer for each burst over.
 pub fn stars_for(bursts: Int, par: Size) -> Int {
   claim 1 <= result <= most_stars and (result == most_stars) == (bursts <= par)
+  claim if par <= bursts <= par + 2 { result == 3 - (bursts - par) }
 
   if bursts <= par { 3 } else if bursts == par + 1 { 2 } else { 1 }
 }
 
 // It's 0 for a level that hasn't been won.
 pub fn Progress.stars(self, level: Level) -> Int {
+  claim match @best.get(level.name) {
+    some(bursts) => result == stars_for(bursts, level.par)
+    none => result == 0
+  }
+
   @best.get(level.name).map(bursts => stars_for(bursts, level.par)) else 0
 }
 
 pub fn Progress.total_stars(self) -> Int { levels.sum(level => @stars(level)) }
 
 // The position of the first level that hasn't been won.
-pub fn Progress.first_unwon(self) -> Int? { levels.find_where(level => not @best.has(level.name)) }
+pub fn Progress.first_unwon(self) -> Int? {
+  claim every i in 0..(result else levels.size) { @best.has(levels[i].name) }
+  claim if result is some(i) { not @best.has(levels[i].name) }
+
+  levels.find_where(level => not @best.has(level.name))
+}

@@ -13,3 +13,12 @@ test "totals count only the levels that there are, and a skipped one comes next"
   progress.record("A level that was removed", 1)
   expect progress.total_stars() == 5 and progress.first_unwon() == 1
 }
+
+test "a win counts for its own level, and for no other" {
+  won = each(0..levels.size)
+  var progress = Progress {}
+  progress.record(levels[won].name, levels[won].par + 1)
+  expect levels.map(level => progress.stars(level))
+    == List.filled_by(levels.size, i => if i == won { 2 } else { 0 })
+  expect progress.best.size == 1
+}
