@@ -9,7 +9,7 @@ pub type Air {
   pub readonly distances: Map<Square, Int>,
 }
   // The air runs unless the vent itself is covered, and only ever through open squares.
-  claim if @open.has(@vent) { @distances.get(@vent) == 0 }
+  claim if @open.has(@vent) { @distances.get(@vent) == 0 } else { @distances.is_empty() }
   claim every square, distance in @distances { @open.has(square) and distance >= 0 }
   // From any square that it reaches, some step leads one square nearer the vent.
   claim every square, distance in @distances {
@@ -97,10 +97,22 @@ fn spread(
 }
 
 // It isn't while the vent is covered.
-pub fn Air.is_running(self) -> Bool { @open.has(@vent) }
+pub fn Air.is_running(self) -> Bool {
+  claim result == (@distance(@vent) is not none)
+
+  @open.has(@vent)
+}
 
 // How many steps it is to the vent, or none if the air is still there.
-pub fn Air.distance(self, square: Square) -> Int? { @distances.get(square) }
+pub fn Air.distance(self, square: Square) -> Int? {
+  // There's a route that's this short, and `no_route_is_shorter` says that it's the best.
+  claim if result is some(steps) {
+    @open.has(square)
+      and if square == @vent { steps == 0 } else { has_neighbor_at(@distances, square, steps - 1) }
+  }
+
+  @distances.get(square)
+}
 
 // Whether a step from `square` in this direction leads one square nearer the vent.
 pub fn Air.flows(self, square: Square, direction: Direction) -> Bool {

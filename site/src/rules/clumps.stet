@@ -6,12 +6,7 @@ import ./piece { Piece, is_sound }
 
 // Air can't pass through a clump, though it slips past loose pieces.
 pub fn air_toward(vent: Square, cabin: Cabin, pieces: [Piece]) -> Air {
-  claim result.vent == vent
-  claim every square: Square {
-    result.open.has(square)
-      == (cabin.floor.has(square)
-        and not any piece in pieces { piece.state is :clumped(_) and piece.square == square })
-  }
+  claim result.vent == vent and is_open_but_for_clumps(result, cabin, pieces)
 
   var open = cabin.floor
   for piece in pieces {
@@ -19,6 +14,14 @@ pub fn air_toward(vent: Square, cabin: Cabin, pieces: [Piece]) -> Air {
   }
 
   Air(open, vent)
+}
+
+pub spec fn is_open_but_for_clumps(air: Air, cabin: Cabin, pieces: [Piece]) -> Bool {
+  every square: Square {
+    air.open.has(square)
+      == (cabin.floor.has(square)
+        and not any piece in pieces { piece.state is :clumped(_) and piece.square == square })
+  }
 }
 
 // Pieces that were in one clump have all moved alike, and are still in one clump or one filter.

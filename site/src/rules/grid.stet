@@ -8,15 +8,26 @@ pub table Direction | dx: Int | dy: Int {
   left              | -1      | 0
 }
 
+claim Int(Direction.up) < Int(Direction.right) < Int(Direction.down) < Int(Direction.left)
+
 // x counts from the left, and y from the top.
 pub data Square { x: Int, y: Int }
 
 pub fn Square.toward(self, direction: Direction) -> Square {
+  claim (result.x - @x, result.y - @y) == match direction {
+    :up => (0, -1)
+    :right => (1, 0)
+    :down => (0, 1)
+    :left => (-1, 0)
+  }
+
   Square { x: @x + direction.dx, y: @y + direction.dy }
 }
 
 // Whether two squares share a side. Corners don't count.
 pub fn Square.touches(self, other: Square) -> Bool {
+  claim result == ((@x - other.x).abs() + (@y - other.y).abs() == 1)
+
   (@x == other.x and differ_by_one(@y, other.y)) or (@y == other.y and differ_by_one(@x, other.x))
 }
 

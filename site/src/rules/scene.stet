@@ -1,7 +1,7 @@
 // A cabin and everything in it at one moment, and how a running vent leads to the next.
 import ./air { Air }
 import ./cabin { Cabin }
-import ./clumps { air_toward, haul, keeps_shapes }
+import ./clumps { air_toward, haul, is_open_but_for_clumps, keeps_shapes }
 import ./drift { drift, is_step_nearer, takes_first_free_way }
 import ./filters { swallow }
 import ./piece { Piece, is_sound }
@@ -34,7 +34,12 @@ pub fn Scene.of(plan: Plan) -> Scene? {
 }
 
 // How the air would run if this vent were switched on.
-pub fn Scene.air(self, vent: Int) -> Air { air_toward(@cabin.vents[vent].square, @cabin, @pieces) }
+pub fn Scene.air(self, vent: Int) -> Air {
+  claim result.vent == @cabin.vents[vent].square
+  claim is_open_but_for_clumps(result, @cabin, @pieces)
+
+  air_toward(@cabin.vents[vent].square, @cabin, @pieces)
+}
 
 // `after` has the same cabin and the very same pieces, what was in a filter is still in it, and
 // every clump has its shape.
