@@ -1,8 +1,12 @@
 // How rigid clumps are pulled along, and where they wedge.
 import ./air { Air }
 import ./cabin { Cabin }
-import ./grid { Direction, Square }
-import ./piece { Piece, is_sound }
+import ./grid { Direction, Square, is_step }
+import ./hauling {
+  can_go, goes_before, has_air, has_room, hits_piece, hits_wall, is_hauled, is_nearest, is_pulled,
+  is_wedged, later_turns_change_nothing, only_one_goes_first, square_at_turn, way_taken,
+}
+import ./piece { Piece, are_apart, is_sound }
 
 // Air can't pass through a clump, though it slips past loose pieces.
 pub fn air_toward(vent: Square, cabin: Cabin, pieces: [Piece]) -> Air {
@@ -38,52 +42,85 @@ pub spec fn keeps_shapes(before: [Piece], after: [Piece]) -> Bool {
   }
 }
 
-// On this side of one of the clump's pieces, there's air that's so many steps from the vent.
-spec fn has_air(clump: Int, way: Direction, steps: Int, pieces: [Piece], air: Air) -> Bool {
-  opaque
-  any piece in pieces {
-    piece.state == :clumped(clump) and air.distance(piece.square.toward(way)) == steps
-  }
-}
-
-// Of all the air beside the clump, some that's nearest the vent lies this way.
-pub spec fn is_pulled(clump: Int, way: Direction, pieces: [Piece], air: Air) -> Bool {
-  nearest_air(clump, pieces, air) is some(nearest) and has_air(clump, way, nearest, pieces, air)
-}
-
-spec fn hits_wall(clump: Int, way: Direction, cabin: Cabin, pieces: [Piece]) -> Bool {
-  opaque
-  any piece in pieces {
-    piece.state == :clumped(clump) and not cabin.floor.has(piece.square.toward(way))
-  }
-}
-
-// The air pulls the clump, but only into walls.
-pub spec fn is_wedged(clump: Int, cabin: Cabin, pieces: [Piece], air: Air) -> Bool {
-  (any way: Direction { is_pulled(clump, way, pieces, air) }) and every way: Direction {
-    if is_pulled(clump, way, pieces, air) { hits_wall(clump, way, cabin, pieces) }
-  }
-}
-
 // Moves each clump one square the way that it's pulled, if its whole shape fits there.
 pub fn haul(cabin: Cabin, pieces: [Piece], air: Air) -> List<Piece> {
   proved require is_sound(cabin, pieces)
   claim result.size == pieces.size and is_sound(cabin, result) and keeps_shapes(pieces, result)
   claim every i, piece in pieces { result[i] == Piece { ..piece, square: result[i].square } }
   claim every i, piece in pieces { piece.state is :clumped(_) or result[i] == piece }
+  claim every i in 0..pieces.size { is_hauled(i, cabin, pieces, result, air) }
 
   var moved: List<Piece> = pieces
-  for clump in turn_order(pieces, air) {
+  order = turn_order(pieces, air)
+  for turn, clump in order {
     invariant moved.size == pieces.size and is_sound(cabin, moved) and keeps_shapes(pieces, moved)
     invariant every i, piece in pieces { moved[i] == Piece { ..piece, square: moved[i].square } }
-    invariant every i, piece in pieces { piece.state is :clumped(_) or moved[i] == piece }
+    invariant every i, piece in pieces {
+      if piece.state is :clumped(its) and order[..turn].has(its) {
+        is_hauled(i, cabin, pieces, moved, air)
+      } else {
+        moved[i] == piece
+      }
+    }
 
-    if pulls(clump, pieces, air).first_where(way => fits(clump, way, cabin, moved)) is some(way) {
+    prove not order[..turn].has(clump)
+    prove every earlier in order[..turn] { goes_before(earlier, clump, pieces, air) }
+    prove every earlier in order[..turn + 1] { not goes_before(clump, earlier, pieces, air) } by {
+      if goes_before(clump, earlier, pieces, air) {
+        only_one_goes_first(clump, earlier, pieces, air)
+      }
+    }
+
+    spec so_far = moved
+    if first_clear_way(clump, cabin, pieces, moved, air) is some(way) {
       moved = shifted(clump, way, moved)
+    }
+
+    prove every earlier in order[..turn + 1] {
+      way_taken(earlier, cabin, pieces, so_far, air)
+        == way_taken(earlier, cabin, pieces, moved, air)
+    } by {
+      later_turns_change_nothing(earlier, cabin, pieces, so_far, moved, air)
     }
   }
 
   moved
+}
+
+// `moved` is where the pieces are when it's this clump's turn.
+fn first_clear_way(
+  clump: Int,
+  cabin: Cabin,
+  pieces: [Piece],
+  moved: [Piece],
+  air: Air,
+) -> Direction? {
+  proved require moved.size == pieces.size
+  proved require every i, piece in pieces {
+    moved[i] == Piece { ..piece, square: square_at_turn(clump, i, pieces, moved, air) }
+      and (piece.state != :clumped(clump) or moved[i] == piece)
+  }
+
+  claim result == way_taken(clump, cabin, pieces, moved, air)
+  claim if result is some(way) { fits(clump, way, cabin, moved) }
+
+  prove every way: Direction {
+    hits_wall(clump, way, cabin, moved) == hits_wall(clump, way, cabin, pieces)
+  }
+
+  prove every way: Direction {
+    hits_piece(clump, way, moved) == not has_room(clump, way, pieces, moved, air)
+  }
+
+  found = pulls(clump, pieces, air).first_where(way => fits(clump, way, cabin, moved))
+  prove if found is some(way) { can_go(clump, way, cabin, pieces, moved, air) }
+  prove every way: Direction {
+    if can_go(clump, way, cabin, pieces, moved, air) {
+      found is some(first) and Int(first) <= Int(way)
+    }
+  }
+
+  found
 }
 
 // The clumps that the air pulls only into walls.
@@ -113,22 +150,21 @@ pub fn pulls(clump: Int, pieces: [Piece], air: Air) -> List<Direction> {
   }
 
   nearest = nearest_air(clump, pieces, air) else return []
-  members = members_of(clump, pieces)
-  Direction.all.filter(
-    way => members.any(piece => air.distance(piece.square.toward(way)) == nearest)
-  )
+  prove every way: Direction {
+    is_pulled(clump, way, pieces, air) == has_air(clump, way, nearest, pieces, air)
+  }
+
+  Direction.all.filter(way => reaches(clump, way, nearest, pieces, air))
+}
+
+fn reaches(clump: Int, way: Direction, steps: Int, pieces: [Piece], air: Air) -> Bool {
+  claim result == has_air(clump, way, steps, pieces, air)
+
+  members_of(clump, pieces).any(piece => air.distance(piece.square.toward(way)) == steps)
 }
 
 fn nearest_air(clump: Int, pieces: [Piece], air: Air) -> Int? {
-  claim if result is some(nearest) {
-    any way: Direction { has_air(clump, way, nearest, pieces, air) }
-  }
-
-  claim every way: Direction {
-    every steps: Int {
-      if has_air(clump, way, steps, pieces, air) { result is some(nearest) and nearest <= steps }
-    }
-  }
+  claim every steps: Int { is_nearest(clump, steps, pieces, air) == (result == steps) }
 
   beside = squares_beside(clump, pieces)
   distances = beside.filter_map(square => air.distance(square))
@@ -140,19 +176,31 @@ fn nearest_air(clump: Int, pieces: [Piece], air: Air) -> Int? {
     any square in beside { air.distance(square) == steps }
   }
 
+  prove every steps in distances {
+    any way: Direction { has_air(clump, way, steps, pieces, air) }
+  }
+
+  prove every way: Direction {
+    every steps: Int {
+      if has_air(clump, way, steps, pieces, air) { distances.has(steps) }
+    }
+  }
+
+  prove if distances.min() is some(least) {
+    distances.has(least) and is_nearest(clump, least, pieces, air)
+  }
+
+  prove every steps: Int {
+    if is_nearest(clump, steps, pieces, air) { distances.has(steps) }
+  }
+
   distances.min()
 }
 
 fn squares_beside(clump: Int, pieces: [Piece]) -> List<Square> {
-  claim every piece in pieces {
-    every way: Direction {
-      if piece.state == :clumped(clump) { result.has(piece.square.toward(way)) }
-    }
-  }
-
-  claim every square in result {
-    any piece in pieces {
-      piece.state == :clumped(clump) and any way: Direction { piece.square.toward(way) == square }
+  claim every next: Square {
+    result.has(next) == any piece in pieces {
+      piece.state == :clumped(clump) and any way: Direction { is_step(piece.square, way, next) }
     }
   }
 
@@ -169,17 +217,99 @@ pub fn members_of(clump: Int, pieces: [Piece]) -> List<Piece> {
 // The clumps that the air touches, nearest the vent first, and then in reading order.
 fn turn_order(pieces: [Piece], air: Air) -> List<Int> {
   claim every clump: Int {
-    result.has(clump) == (nearest_air(clump, pieces, air) is not none)
+    result.has(clump) == any steps: Int { is_nearest(clump, steps, pieces, air) }
   }
 
   claim result.all_distinct(clump => clump)
+  claim if are_apart(pieces) {
+    every later in 0..result.size {
+      every earlier in 0..later { goes_before(result[earlier], result[later], pieces, air) }
+    }
+  }
+
+  var order = List<Int>()
+  turns = sorted_turns(pieces, air)
+  for done, turn in turns {
+    invariant every seen in turns[..done] { order.has(seen.3) }
+    invariant every clump in order {
+      any steps: Int { is_nearest(clump, steps, pieces, air) }
+    }
+
+    invariant order.all_distinct(clump => clump)
+    invariant if are_apart(pieces) {
+      every clump in order {
+        every other in turns {
+          order.has(other.3) or goes_before(clump, other.3, pieces, air)
+        }
+      }
+    }
+
+    invariant if are_apart(pieces) {
+      every later in 0..order.size {
+        every earlier in 0..later { goes_before(order[earlier], order[later], pieces, air) }
+      }
+    }
+
+    if not order.has(turn.3) {
+      prove every other in turns {
+        if are_apart(pieces) and other.3 != turn.3 and not order.has(other.3) {
+          goes_before(turn.3, other.3, pieces, air)
+        }
+      } by {
+        prove every b in pieces {
+          if b.state == :clumped(other.3) { turns.has((other.0, b.square.y, b.square.x, other.3)) }
+        }
+
+        prove every k in 0..turns.size {
+          if turns[k].3 == other.3 { k > done and turn <= turns[k] }
+        }
+
+        prove every b in pieces {
+          if b.state == :clumped(other.3) { turn <= (other.0, b.square.y, b.square.x, other.3) }
+        }
+      }
+
+      order.push(turn.3)
+    }
+  }
+
+  order
+}
+
+// For each piece of a clump that the air touches: its clump's nearest air, its row, its column and
+// its clump.
+fn sorted_turns(pieces: [Piece], air: Air) -> List<(Int, Int, Int, Int)> {
+  claim every (nearest, y, x, clump) in result {
+    is_nearest(clump, nearest, pieces, air) and any piece in pieces {
+      piece.state == :clumped(clump) and piece.square.x == x and piece.square.y == y
+    }
+  }
+
+  claim every piece in pieces {
+    every nearest: Int {
+      if piece.state is :clumped(clump) and is_nearest(clump, nearest, pieces, air) {
+        result.has((nearest, piece.square.y, piece.square.x, clump))
+      }
+    }
+  }
+
+  claim every later in 0..result.size {
+    every earlier in 0..later { result[earlier] <= result[later] }
+  }
 
   var turns = List<(Int, Int, Int, Int)>()
   for done, piece in pieces {
-    invariant every (nearest, _, _, clump) in turns { nearest_air(clump, pieces, air) == nearest }
+    invariant every (nearest, y, x, clump) in turns {
+      is_nearest(clump, nearest, pieces, air) and any seen in pieces {
+        seen.state == :clumped(clump) and seen.square.x == x and seen.square.y == y
+      }
+    }
+
     invariant every seen in pieces[..done] {
-      if seen.state is :clumped(clump) and nearest_air(clump, pieces, air) is some(nearest) {
-        turns.has((nearest, seen.square.y, seen.square.x, clump))
+      every nearest: Int {
+        if seen.state is :clumped(clump) and is_nearest(clump, nearest, pieces, air) {
+          turns.has((nearest, seen.square.y, seen.square.x, clump))
+        }
       }
     }
 
@@ -188,19 +318,12 @@ fn turn_order(pieces: [Piece], air: Air) -> List<Int> {
     turns.push((nearest, piece.square.y, piece.square.x, clump))
   }
 
-  var order = List<Int>()
-  sorted = turns.sorted()
-  for done, (_, _, _, clump) in sorted {
-    invariant every turn in sorted[..done] { order.has(turn.3) }
-    invariant every seen in order { nearest_air(seen, pieces, air) is not none }
-
-    if not order.has(clump) { order.push(clump) }
-  }
-
-  order
+  turns.sorted()
 }
 
 fn fits(clump: Int, way: Direction, cabin: Cabin, pieces: [Piece]) -> Bool {
+  claim result == not (hits_wall(clump, way, cabin, pieces) or hits_piece(clump, way, pieces))
+
   pieces.all(piece => {
     if piece.state != :clumped(clump) { return true }
     next = piece.square.toward(way)

@@ -13,6 +13,11 @@ claim Int(Direction.up) < Int(Direction.right) < Int(Direction.down) < Int(Direc
 // x counts from the left, and y from the top.
 pub data Square { x: Int, y: Int }
 
+// `to` is the next square this way. Unlike `toward`, this can't overflow, which suits a claim.
+pub spec fn is_step(from: Square, way: Direction, to: Square) -> Bool {
+  to.x == from.x + way.dx and to.y == from.y + way.dy
+}
+
 pub fn Square.toward(self, direction: Direction) -> Square {
   claim (result.x - @x, result.y - @y) == match direction {
     :up => (0, -1)
@@ -32,6 +37,9 @@ pub fn Square.touches(self, other: Square) -> Bool {
 }
 
 fn differ_by_one(a: Int, b: Int) -> Bool { a != b and min(a, b) + 1 == max(a, b) }
+
+// Reading order: by rows from the top, and within a row from the left.
+pub spec fn reads_before(a: Square, b: Square) -> Bool { a.y < b.y or (a.y == b.y and a.x < b.x) }
 
 pub fn Square.neighbors(self) -> List<Square> {
   claim every other: Square { result.has(other) == other.touches(self) }

@@ -4,6 +4,9 @@ import ./cabin { Cabin }
 import ./clumps { air_toward, haul, is_open_but_for_clumps, keeps_shapes }
 import ./drift { drift, is_step_nearer, takes_first_free_way }
 import ./filters { swallow }
+import ./hauling {
+  drift_changes_no_pull, is_hauled, later_turns_change_nothing, stays_or_is_pulled, way_taken,
+}
 import ./piece { Piece, is_sound }
 import ./plan { Plan }
 import ./sticking { are_joined, is_bond, stick }
@@ -70,9 +73,35 @@ pub fn Scene.step(self, vent: Int) -> Scene {
     takes_first_free_way(piece, result.pieces[i].square, drift(@pieces, @air(vent)), @air(vent))
   }
 
+  // Once the loose pieces have drifted, each clump takes its turn, and nothing else moves.
+  claim every i in 0..@pieces.size {
+    is_hauled(i, @cabin, drift(@pieces, @air(vent)), result.pieces, @air(vent))
+  }
+
+  claim every i, piece in @pieces {
+    stays_or_is_pulled(piece, result.pieces[i].square, @cabin, @pieces, @air(vent))
+  }
+
   air = @air(vent)
-  moved = haul(@cabin, drift(@pieces, air), air)
-  Scene { cabin: @cabin, pieces: settle(@cabin, moved) }
+  drifted = drift(@pieces, air)
+  moved = haul(@cabin, drifted, air)
+  settled = settle(@cabin, moved)
+  prove every i, piece in @pieces { is_hauled(i, @cabin, drifted, settled, air) } by {
+    if piece.state is :clumped(clump) {
+      later_turns_change_nothing(clump, @cabin, drifted, moved, settled, air)
+    }
+  }
+
+  prove every i, piece in @pieces {
+    stays_or_is_pulled(piece, moved[i].square, @cabin, @pieces, air)
+  } by {
+    if piece.state is :clumped(clump) {
+      drift_changes_no_pull(clump, @cabin, @pieces, drifted, air)
+      prove is_hauled(i, @cabin, drifted, moved, air)
+    }
+  }
+
+  Scene { cabin: @cabin, pieces: settled }
 }
 
 fn settle(cabin: Cabin, pieces: [Piece]) -> List<Piece> {
