@@ -9,12 +9,12 @@ import ./hauling {
 }
 import ./piece { Piece, is_sound }
 import ./plan { Plan }
-import ./sticking { are_joined, is_bond, stick }
+import ./sticking { are_clumps_sound, are_joined, is_bond, stick }
 
 pub const steps_per_burst = 3
 
 pub type Scene { pub readonly cabin: Frozen<Cabin>, pub readonly pieces: List<Piece> }
-  claim is_sound(@cabin, @pieces) and is_settled(@cabin, @pieces)
+  claim is_sound(@cabin, @pieces) and are_clumps_sound(@pieces) and is_settled(@cabin, @pieces)
 
 // Every crumb is in one clump with each droplet that it touches, and nothing floats over a filter.
 spec fn is_settled(cabin: Cabin, pieces: [Piece]) -> Bool {
@@ -24,9 +24,22 @@ spec fn is_settled(cabin: Cabin, pieces: [Piece]) -> Bool {
   }
 }
 
-// It's none if a piece is outside the cabin, or on top of another.
+// It's none if a piece is outside the cabin, on top of another or not loose.
 pub fn Scene.of(plan: Plan) -> Scene? {
-  if not plan.pieces.all(piece => piece.is_within(plan.cabin)) { return none }
+  claim (result is not none)
+    == (is_sound(plan.cabin, plan.pieces) and every piece in plan.pieces { piece.state == :loose })
+  claim if result is some(scene) {
+    scene.cabin == plan.cabin
+      and scene.pieces.size == plan.pieces.size
+      and every i, piece in plan.pieces {
+        scene.pieces[i] == Piece { ..piece, state: scene.pieces[i].state }
+      }
+  }
+
+  if not plan.pieces.all(piece => piece.state == :loose and piece.is_within(plan.cabin)) {
+    return none
+  }
+
   for i, a in plan.pieces {
     for j, b in plan.pieces {
       if i != j and a.is_afloat() and b.is_at(a.square) { return none }
@@ -105,9 +118,9 @@ pub fn Scene.step(self, vent: Int) -> Scene {
 }
 
 fn settle(cabin: Cabin, pieces: [Piece]) -> List<Piece> {
-  proved require is_sound(cabin, pieces)
+  proved require is_sound(cabin, pieces) and are_clumps_sound(pieces)
   claim result.size == pieces.size and is_sound(cabin, result) and keeps_shapes(pieces, result)
-  claim is_settled(cabin, result)
+  claim are_clumps_sound(result) and is_settled(cabin, result)
   claim every i, piece in pieces {
     result[i] == Piece { ..piece, state: result[i].state }
       and (piece.is_afloat() or result[i] == piece)

@@ -39,3 +39,10 @@ test "a scene can't start with a piece in a wall or on another" {
   expect Scene.of(Plan { ..start, pieces: [Piece { ..crumb, square: crumb.square.toward(:left) }] })
     is none
 }
+
+test "a scene can't start with a piece that's already numbered into a clump" {
+  // The first crumb's clump would get number 0 too, and so would be joined to this far one.
+  var start = plan.read("*o..*o")
+  for edit piece in start.pieces[2..] { piece.state = :clumped(0) }
+  expect Scene.of(start) is none
+}

@@ -1,8 +1,15 @@
 // How crumbs and droplets stick together.
+import ./grid { Direction, is_step }
 import ./piece { Piece, State }
 
 // A crumb sticks to a droplet that it shares a side with. Nothing sticks to the ring.
 pub fn is_bond(crumb: Piece, droplet: Piece) -> Bool {
+  claim result
+    == ((crumb.kind, droplet.kind) is (:crumb, :droplet)
+      and crumb.state is :loose | :clumped(_)
+      and droplet.state is :loose | :clumped(_)
+      and any way: Direction { is_step(crumb.square, way, droplet.square) })
+
   crumb.kind == :crumb
     and droplet.kind == :droplet
     and crumb.is_afloat()
@@ -23,9 +30,29 @@ pub spec fn is_regrouping(before: [Piece], after: [Piece]) -> Bool {
 
 pub spec fn are_joined(a: Piece, b: Piece) -> Bool { a.state is :clumped(_) and a.state == b.state }
 
+// No ring is in a clump, and a clump's number is the position of one of its own pieces.
+pub spec fn are_clumps_sound(pieces: [Piece]) -> Bool {
+  every piece in pieces {
+    if piece.state is :clumped(clump) {
+      piece.is_food() and 0 <= clump < pieces.size and pieces[clump].state == piece.state
+    }
+  }
+}
+
+// No piece at these positions is in one clump with a piece elsewhere, or touches one that it would
+// stick to.
+pub spec fn stands_alone(group: Set<Int>, pieces: [Piece]) -> Bool {
+  every i, a in pieces {
+    every j, b in pieces {
+      if are_joined(a, b) or is_bond(a, b) { group.has(i) == group.has(j) }
+    }
+  }
+}
+
 // Puts each crumb in one clump with every droplet that it touches.
 pub fn stick(pieces: [Piece]) -> List<Piece> {
-  claim is_regrouping(pieces, result)
+  proved require are_clumps_sound(pieces)
+  claim is_regrouping(pieces, result) and are_clumps_sound(result)
   claim every i, a in pieces {
     every j, b in pieces {
       if is_bond(a, b) { are_joined(result[i], result[j]) }
@@ -39,10 +66,19 @@ pub fn stick(pieces: [Piece]) -> List<Piece> {
     }
   }
 
+  // Two pieces end up in one clump only if a chain of touches and clumps links them.
+  claim every group: Set<Int> {
+    if stands_alone(group, pieces) { stands_alone(group, result) }
+  }
+
   var stuck: List<Piece> = pieces
   touching = bonds(pieces)
   for done, (crumb, droplet) in touching {
-    invariant is_regrouping(pieces, stuck)
+    invariant is_regrouping(pieces, stuck) and are_clumps_sound(stuck)
+    invariant every group: Set<Int> {
+      if stands_alone(group, pieces) { stands_alone(group, stuck) }
+    }
+
     invariant every (i, j) in touching[..done] { are_joined(stuck[i], stuck[j]) }
 
     stuck = joined(stuck, crumb, droplet)
