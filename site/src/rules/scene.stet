@@ -3,26 +3,18 @@ import ./air { Air }
 import ./cabin { Cabin }
 import ./clumps { air_toward, haul, is_open_but_for_clumps, keeps_shapes }
 import ./drift { drift, is_step_nearer, takes_first_free_way }
-import ./filters { swallow }
 import ./hauling {
   drift_changes_no_pull, is_hauled, later_turns_change_nothing, stays_or_is_pulled, way_taken,
 }
 import ./piece { Piece, is_sound }
 import ./plan { Plan }
-import ./sticking { are_clumps_sound, are_joined, is_bond, stick }
+import ./settling { is_settled, settle, settles_by_touch }
+import ./sticking { are_clumps_sound }
 
 pub const steps_per_burst = 3
 
 pub type Scene { pub readonly cabin: Frozen<Cabin>, pub readonly pieces: List<Piece> }
   claim is_sound(@cabin, @pieces) and are_clumps_sound(@pieces) and is_settled(@cabin, @pieces)
-
-// Every crumb is in one clump with each droplet that it touches, and nothing floats over a filter.
-spec fn is_settled(cabin: Cabin, pieces: [Piece]) -> Bool {
-  every a in pieces {
-    (every b in pieces { not is_bond(a, b) or are_joined(a, b) })
-      and every vent in cabin.vents { vent.kind == :fan or not a.is_at(vent.square) }
-  }
-}
 
 // It's none if a piece is outside the cabin, on top of another or not loose.
 pub fn Scene.of(plan: Plan) -> Scene? {
@@ -95,6 +87,19 @@ pub fn Scene.step(self, vent: Int) -> Scene {
     stays_or_is_pulled(piece, result.pieces[i].square, @cabin, @pieces, @air(vent))
   }
 
+  claim settles_by_touch(
+    @cabin,
+    haul(@cabin, drift(@pieces, @air(vent)), @air(vent)),
+    result.pieces,
+  )
+
+  // The ring is lost only by landing on a filter itself.
+  claim every i, piece in @pieces {
+    if piece.kind == :ring and piece.is_afloat() and result.pieces[i].state is :filtered(filter) {
+      result.pieces[i].square == @cabin.vents[filter].square
+    }
+  }
+
   air = @air(vent)
   drifted = drift(@pieces, air)
   moved = haul(@cabin, drifted, air)
@@ -115,18 +120,6 @@ pub fn Scene.step(self, vent: Int) -> Scene {
   }
 
   Scene { cabin: @cabin, pieces: settled }
-}
-
-fn settle(cabin: Cabin, pieces: [Piece]) -> List<Piece> {
-  proved require is_sound(cabin, pieces) and are_clumps_sound(pieces)
-  claim result.size == pieces.size and is_sound(cabin, result) and keeps_shapes(pieces, result)
-  claim are_clumps_sound(result) and is_settled(cabin, result)
-  claim every i, piece in pieces {
-    result[i] == Piece { ..piece, state: result[i].state }
-      and (piece.is_afloat() or result[i] == piece)
-  }
-
-  swallow(cabin, stick(pieces))
 }
 
 // This scene, and then the one after each step of a burst.
