@@ -2,7 +2,7 @@
 import ./air { Air }
 import ./cabin { Cabin }
 import ./clumps { air_toward, haul, is_open_but_for_clumps, keeps_shapes }
-import ./drift { drift, is_step_nearer, takes_first_free_way }
+import ./drift { drift, is_step_nearer, reading_order_decides, takes_first_free_way }
 import ./hauling {
   drift_changes_no_pull, is_hauled, later_turns_change_nothing, stays_or_is_pulled, way_taken,
 }
@@ -78,6 +78,8 @@ pub fn Scene.step(self, vent: Int) -> Scene {
     takes_first_free_way(piece, result.pieces[i].square, drift(@pieces, @air(vent)), @air(vent))
   }
 
+  claim reading_order_decides(@pieces, result.pieces, @air(vent))
+
   // Once the loose pieces have drifted, each clump takes its turn, and nothing else moves.
   claim every i in 0..@pieces.size {
     is_hauled(i, @cabin, drift(@pieces, @air(vent)), result.pieces, @air(vent))
@@ -92,6 +94,13 @@ pub fn Scene.step(self, vent: Int) -> Scene {
     haul(@cabin, drift(@pieces, @air(vent)), @air(vent)),
     result.pieces,
   )
+
+  // A clump that covers the vent chokes it.
+  claim if any piece in @pieces {
+    piece.state is :clumped(_) and piece.square == @cabin.vents[vent].square
+  } {
+    every i, piece in @pieces { result.pieces[i].square == piece.square }
+  }
 
   // The ring is lost only by landing on a filter itself.
   claim every i, piece in @pieces {
