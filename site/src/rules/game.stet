@@ -58,6 +58,10 @@ pub fn is_ring_lost(scene: Scene) -> Bool {
 }
 
 pub fn food_left(scene: Scene) -> Int {
+  claim result == scene.pieces.count(
+    piece => piece.kind is :crumb | :droplet and piece.state is :loose | :clumped(_)
+  )
+
   scene.pieces.count(piece => piece.is_food() and piece.is_afloat())
 }
 

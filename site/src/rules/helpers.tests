@@ -1,3 +1,4 @@
+import random
 import ./cabin { Cabin }
 import ./grid { Square }
 import ./piece { Piece }
@@ -33,6 +34,14 @@ pub fn scene_of(rows: [Str]) -> Scene {
 }
 
 pub fn rows_of(scene: Scene) -> List<Text> { picture(scene.cabin, scene.pieces) }
+
+pub fn random_cabin(edit rng: random.Rng) -> List<Text> {
+  var symbols = (
+    "VVVFF@" + "#".repeat(rng.below(16)) + "*".repeat(rng.below(8)) + "o".repeat(rng.below(6))
+  ).pad_end(63, fill: '.').into_bytes()
+  rng.shuffle(edit symbols)
+  symbols.chunks(9).map(row => row.utf8_lossy())
+}
 
 // Runs a search to its end.
 pub fn solve(start: Scene, limit: Int) -> List<Int>? {

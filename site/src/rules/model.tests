@@ -1,7 +1,7 @@
 // A second, slow version of the rules that README.md gives. It knows only what's on each square,
 // and finds the clumps afresh at every step, so it shares nothing with the real code.
 import random
-import ./helpers { rows_of, scene_of }
+import ./helpers { random_cabin, rows_of, scene_of }
 
 type Spot = (Int, Int)  // The row, and then the column, so that spots sort in reading order.
 
@@ -120,14 +120,6 @@ fn symbols_in(rows: [Text]) -> Map<Spot, Char> {
   }
 
   symbols
-}
-
-fn random_cabin(edit rng: random.Rng) -> List<Text> {
-  var symbols = (
-    "VVVFF@" + "#".repeat(rng.below(16)) + "*".repeat(rng.below(8)) + "o".repeat(rng.below(6))
-  ).pad_end(63, fill: '.').into_bytes()
-  rng.shuffle(edit symbols)
-  symbols.chunks(9).map(row => row.utf8_lossy())
 }
 
 test "the rules agree with the slow model, in cabins that are made at random" (seed: u64) {

@@ -6,6 +6,10 @@ import ./scene { Scene }
 data Effect { moved: Int, filtered: Int, wedged: Int, loses_ring: Bool }
 
 fn effect_of(before: Scene, vent: Int) -> Effect {
+  // What's foretold, or told afterward, is what the game does.
+  claim result.loses_ring == is_ring_lost(before.after_burst(vent))
+  claim result.filtered == food_left(before) - food_left(before.after_burst(vent))
+
   scenes = before.burst(vent)
   after = scenes[scenes.size - 1]
   var moved = 0
