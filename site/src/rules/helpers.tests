@@ -1,5 +1,6 @@
 import random
 import ./cabin { Cabin }
+import ./game { food_left, is_ring_lost }
 import ./grid { Square }
 import ./piece { Piece }
 import ./plan
@@ -53,4 +54,15 @@ pub fn solve(start: Scene, limit: Int) -> List<Int>? {
       :hopeless => return none
     }
   }
+}
+
+// Tries every run of bursts, with none of the solver's short cuts.
+pub fn can_win(scene: Scene, bursts: Int) -> Bool {
+  if is_ring_lost(scene) { return false }
+  if food_left(scene) == 0 { return true }
+  for vent in 0..scene.cabin.vents.size {
+    if bursts > 0 and can_win(scene.after_burst(vent), bursts - 1) { return true }
+  }
+
+  false
 }

@@ -1,3 +1,4 @@
+import ./helpers { can_win }
 import ./levels { levels }
 
 fn hint_for(game: Game) -> Hint {
@@ -30,4 +31,35 @@ test "whatever the player has done, doing as the hints say wins" (seed: u8, mist
       :take_back(bursts) => for _ in 0..bursts { game.undo() }
     }
   }
+}
+
+// Checks the hint for this game, and for every one that it can lead to.
+fn check_hints(game: Game) {
+  if game.outcome() != :playing { return }
+  var advised = copy game
+  match hint_for(game) {
+    :run(vent, bursts_to_win) => {
+      expect bursts_to_win <= game.bursts_left() and not can_win(game.scene(), bursts_to_win - 1)
+      advised.run(vent)
+      expect can_win(advised.scene(), bursts_to_win - 1)
+    }
+    :take_back(count) => {
+      for _ in 0..count {
+        expect not can_win(advised.scene(), advised.bursts_left())
+        advised.undo()
+      }
+
+      expect count > 0 and can_win(advised.scene(), advised.bursts_left())
+    }
+  }
+
+  for vent in 0..game.scene().cabin.vents.size {
+    var next = copy game
+    next.run(vent) catch _ { continue }
+    check_hints(next)
+  }
+}
+
+test "in every game of the first five cabins, a hint gives the quickest win or the least to undo" {
+  check_hints(levels[each(0..5)].new_game())
 }

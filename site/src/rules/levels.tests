@@ -1,16 +1,4 @@
-import ./game { food_left, is_ring_lost }
-import ./helpers { solve }
-
-// Tries every run of bursts, with none of the solver's short cuts.
-fn can_win(scene: Scene, bursts: Int) -> Bool {
-  if is_ring_lost(scene) { return false }
-  if food_left(scene) == 0 { return true }
-  for vent in 0..scene.cabin.vents.size {
-    if bursts > 0 and can_win(scene.after_burst(vent), bursts - 1) { return true }
-  }
-
-  false
-}
+import ./helpers { can_win, solve }
 
 test "every level can be won in par, and in no fewer" {
   level = levels[each(0..levels.size)]
