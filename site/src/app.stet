@@ -10,6 +10,8 @@ import ./result { Result }
 import ./session
 import ./sound
 
+claim never uses Storage.set except [session.record_win, sound.toggle]
+
 type Popup = cabins | help
 
 var popup: Popup? = none

@@ -82,3 +82,12 @@ test "the sound can be switched off, and stays off" {
   tab.press("m")
   expect tab.attribute("Sound", "aria-checked") == "true"
 }
+
+test "Undo and Restart give back the bursts that were spent, and no more" {
+  tab = open_game()
+  open_cabin(tab, "15. The wedding breakfast")
+  for (key, left) in [("1", 8), ("2", 7), ("z", 8), ("z", 9), ("z", 9), ("1", 8), ("r", 9)] {
+    tab.press(key)
+    expect gauges(tab)[0] == "{left}" and tab.count(css(".bursts i")) == 9
+  }
+}

@@ -110,3 +110,26 @@ test "each filter counts its own catch, and is the one that's run from the pictu
   finish_burst()
   expect tab.texts(css(".vent small")) == ["2 caught", "2 caught"] and card(tab)[0] == "Spotless!"
 }
+
+test "a game that's lost, or not yet over, saves nothing" {
+  tab = open_game()
+  open_cabin(tab, "2. Mind the ring")
+  run_vents(tab, ["Filter 1", "Filter 1"])
+  expect gauges(tab) == ["3", "0", "Lost"] and tab.stored(:local, "progress") is none
+}
+
+test "two tabs that play at once each keep the other's wins, and the better result stands" {
+  (first, second) = (open_game(), open_game())
+  open_cabin(first, "3. Round the table")
+  open_cabin(second, "3. Round the table")
+  for key in ["2", "1"] { first.press(key) }
+  for key in ["1", "2", "2", "1"] { second.press(key) }
+  first.press("2")
+  second.press("2")
+  open_cabin(second, "1. Good morning")
+  for key in ["1", "1"] { second.press(key) }
+  finish_burst()
+  expect first.stored(:local, "progress") == `{"best":{"Round the table":3,"Good morning":2}}`
+  first.click("Cabins")
+  expect first.texts(css(".cabins header p")) == ["6 of 45 stars"]
+}

@@ -3,7 +3,7 @@ import storage
 import ./aim
 import ./effects
 import ./rules/events { celebration, events_between }
-import ./rules/game { Outcome }
+import ./rules/game { Game, Outcome }
 import ./rules/hint { Hint, HintSearch }
 import ./rules/levels { Level, levels }
 import ./rules/progress { Progress }
@@ -40,6 +40,20 @@ pub live outcome: Outcome = if @playback is none { @game.outcome() } else { :pla
 pub live is_spilling = spill.running
 pub live is_waiting = @playback is none and @game.outcome() == :playing
 
+// The game in play is always this level's, with this level's limit.
+tested claim @game.burst_limit == @level.par + 2 and @game.scenes[0] == @level.start()
+
+// A playback shows a step of the very burst that the game ran last.
+tested claim if @playback is some(step) {
+  @game.scenes.size > 1
+    and is_part_of_burst(step, @game.scenes[@game.scenes.size - 2], @game.scene())
+}
+
+fn is_part_of_burst(step: Playback, start: Scene, end: Scene) -> Bool {
+  scenes = start.burst(step.vent)
+  scenes.last() == end and scenes.has(step.before) and step.after == step.before.step(step.vent)
+}
+
 // How much of the step has been shown, from 0 to 1.
 pub fn Playback.progress(self) -> F64 {
   min(F64((Clock.monotonic() - @began).ms()) / F64(step_time.ms()), 1.0)
@@ -53,15 +67,18 @@ pub fn run(vent: Int) {
     return
   }
 
-  if @game.outcome() == :won and @position is not none {
-    record_win(@level.name, @game.bursts_used())
-  }
+  if @game.outcome() == :won and @position is not none { record_win(@level.name, @game) }
 
   start_turn()
   play_back(before, vent)
 }
 
-fn record_win(name: Text, bursts: Int) { @saved.change(it => it.record(name, bursts)) }
+fn record_win(name: Text, game: Game) {
+  proved require game.outcome() == :won
+
+  bursts = game.bursts_used()
+  @saved.change(it => it.record(name, bursts))
+}
 
 action play_back(start: Scene, vent: Int) {
   restart if running
