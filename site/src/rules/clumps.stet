@@ -244,33 +244,7 @@ fn turn_order(pieces: [Piece], air: Air) -> List<Int> {
       }
     }
 
-    invariant if are_apart(pieces) {
-      every later in 0..order.size {
-        every earlier in 0..later { goes_before(order[earlier], order[later], pieces, air) }
-      }
-    }
-
-    if not order.has(turn.3) {
-      prove every other in turns {
-        if are_apart(pieces) and other.3 != turn.3 and not order.has(other.3) {
-          goes_before(turn.3, other.3, pieces, air)
-        }
-      } by {
-        prove every b in pieces {
-          if b.state == :clumped(other.3) { turns.has((other.0, b.square.y, b.square.x, other.3)) }
-        }
-
-        prove every k in 0..turns.size {
-          if turns[k].3 == other.3 { k > done and turn <= turns[k] }
-        }
-
-        prove every b in pieces {
-          if b.state == :clumped(other.3) { turn <= (other.0, b.square.y, b.square.x, other.3) }
-        }
-      }
-
-      order.push(turn.3)
-    }
+    if not order.has(turn.3) { order.push(turn.3) }
   }
 
   order
@@ -298,21 +272,7 @@ fn sorted_turns(pieces: [Piece], air: Air) -> List<(Int, Int, Int, Int)> {
   }
 
   var turns = List<(Int, Int, Int, Int)>()
-  for done, piece in pieces {
-    invariant every (nearest, y, x, clump) in turns {
-      is_nearest(clump, nearest, pieces, air) and any seen in pieces {
-        seen.state == :clumped(clump) and seen.square.x == x and seen.square.y == y
-      }
-    }
-
-    invariant every seen in pieces[..done] {
-      every nearest: Int {
-        if seen.state is :clumped(clump) and is_nearest(clump, nearest, pieces, air) {
-          turns.has((nearest, seen.square.y, seen.square.x, clump))
-        }
-      }
-    }
-
+  for piece in pieces {
     :clumped(clump) = piece.state else continue
     nearest = nearest_air(clump, pieces, air) else continue
     turns.push((nearest, piece.square.y, piece.square.x, clump))

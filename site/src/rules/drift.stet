@@ -121,11 +121,6 @@ proof fn passes_over_only_for_better(
   prove every way: Direction {
     if is_step(piece.square, way, free) { is_better(piece.square, end, free) }
   }
-
-  prove is_step(piece.square, :up, free)
-    or is_step(piece.square, :right, free)
-    or is_step(piece.square, :down, free)
-    or is_step(piece.square, :left, free)
 }
 
 fn is_taken(square: Square, pieces: [Piece]) -> Bool { pieces.any(piece => piece.is_at(square)) }

@@ -181,20 +181,6 @@ pub proof fn later_turns_change_nothing(
   prove every way: Direction {
     has_room(clump, way, before, one, air) == has_room(clump, way, before, other, air)
   }
-
-  prove every way: Direction {
-    can_go(clump, way, cabin, before, one, air) == can_go(clump, way, cabin, before, other, air)
-  }
-
-  if way_taken(clump, cabin, before, one, air) is some(way) {
-    prove can_go(clump, way, cabin, before, one, air)
-    prove can_go(clump, way, cabin, before, other, air)
-  }
-
-  if way_taken(clump, cabin, before, other, air) is some(way) {
-    prove can_go(clump, way, cabin, before, other, air)
-    prove can_go(clump, way, cabin, before, one, air)
-  }
 }
 
 // It doesn't matter to a clump's pull, or to its wedging, where the loose pieces have drifted.

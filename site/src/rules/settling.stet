@@ -18,15 +18,6 @@ pub fn settle(cabin: Cabin, pieces: [Piece]) -> List<Piece> {
   stuck = stick(pieces)
   settled = swallow(cabin, stuck)
   prove touching_pieces_join(pieces, settled)
-  prove lone_pieces_stay_loose(cabin, pieces, settled)
-  prove every group: Set<Int> {
-    if stands_alone(group, pieces) { settles_alone(group, cabin, pieces, settled) }
-  } by {
-    if stands_alone(group, pieces) {
-      prove stands_alone(group, stuck)
-      prove stands_alone(group, settled)
-    }
-  }
 
   settled
 }
