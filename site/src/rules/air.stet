@@ -77,15 +77,17 @@ fn spread(
     any from in edge { from.touches(square) }
   }
 
-  claim every from in edge {
-    every next in open {
-      if next.touches(from) { distances.has(next) }
-    }
-  }
+  claim has_spread_from(edge, open, distances)
 
   var reached = List<Square>()
-  for from in edge {
-    for next in from.neighbors() {
+  for done, from in edge {
+    invariant has_spread_from(edge[..done], open, distances)
+
+    beside = from.neighbors()
+    for tried, next in beside {
+      invariant has_spread_from(edge[..done], open, distances)
+      invariant every square in beside[..tried] { distances.has(square) or not open.has(square) }
+
       if open.has(next) and not distances.has(next) {
         distances[next] = distance
         reached.push(next)
@@ -94,6 +96,14 @@ fn spread(
   }
 
   reached
+}
+
+spec fn has_spread_from(edge: [Square], open: Set<Square>, distances: Map<Square, Int>) -> Bool {
+  every from in edge {
+    every next in open {
+      if next.touches(from) { distances.has(next) }
+    }
+  }
 }
 
 // It isn't while the vent is covered.
