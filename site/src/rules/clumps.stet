@@ -3,8 +3,9 @@ import ./air { Air }
 import ./cabin { Cabin }
 import ./grid { Direction, Square, is_step }
 import ./hauling {
-  can_go, goes_before, has_air, has_room, hits_piece, hits_wall, is_hauled, is_nearest, is_pulled,
-  is_wedged, later_turns_change_nothing, only_one_goes_first, square_at_turn, way_taken,
+  can_go, goes_before, has_air, has_air_beside, has_room, hits_piece, hits_wall, is_hauled,
+  is_nearest, is_pulled, is_wedged, later_turns_change_nothing, only_one_goes_first, square_at_turn,
+  way_taken,
 }
 import ./piece { Piece, are_apart, is_sound }
 
@@ -63,6 +64,7 @@ pub fn haul(cabin: Cabin, pieces: [Piece], air: Air) -> List<Piece> {
       }
     }
 
+    // The clumps that have had a turn go before this one, so its move can't change theirs.
     prove not order[..turn].has(clump)
     prove every earlier in order[..turn] { goes_before(earlier, clump, pieces, air) }
     prove every earlier in order[..turn + 1] { not goes_before(clump, earlier, pieces, air) } by {
@@ -154,13 +156,19 @@ pub fn pulls(clump: Int, pieces: [Piece], air: Air) -> List<Direction> {
     is_pulled(clump, way, pieces, air) == has_air(clump, way, nearest, pieces, air)
   }
 
-  Direction.all.filter(way => reaches(clump, way, nearest, pieces, air))
+  members = members_of(clump, pieces)
+  prove every way: Direction {
+    has_air(clump, way, nearest, pieces, air)
+      == any piece in members { has_air_beside(piece, way, nearest, air) }
+  }
+
+  Direction.all.filter(way => reaches(members, way, nearest, air))
 }
 
-fn reaches(clump: Int, way: Direction, steps: Int, pieces: [Piece], air: Air) -> Bool {
-  claim result == has_air(clump, way, steps, pieces, air)
+fn reaches(members: [Piece], way: Direction, steps: Int, air: Air) -> Bool {
+  claim result == any piece in members { has_air_beside(piece, way, steps, air) }
 
-  members_of(clump, pieces).any(piece => air.distance(piece.square.toward(way)) == steps)
+  members.any(piece => air.distance(piece.square.toward(way)) == steps)
 }
 
 fn nearest_air(clump: Int, pieces: [Piece], air: Air) -> Int? {
@@ -229,22 +237,22 @@ fn turn_order(pieces: [Piece], air: Air) -> List<Int> {
 
   var order = List<Int>()
   turns = sorted_turns(pieces, air)
-  for done, turn in turns {
-    invariant every seen in turns[..done] { order.has(seen.3) }
-    invariant every clump in order {
-      any steps: Int { is_nearest(clump, steps, pieces, air) }
+  for done, (_, _, _, clump) in turns {
+    invariant every (_, _, _, seen) in turns[..done] { order.has(seen) }
+    invariant every seen in order {
+      any steps: Int { is_nearest(seen, steps, pieces, air) }
     }
 
-    invariant order.all_distinct(clump => clump)
+    invariant order.all_distinct(seen => seen)
     invariant if are_apart(pieces) {
-      every clump in order {
-        every other in turns {
-          order.has(other.3) or goes_before(clump, other.3, pieces, air)
+      every seen in order {
+        every (_, _, _, other) in turns {
+          order.has(other) or goes_before(seen, other, pieces, air)
         }
       }
     }
 
-    if not order.has(turn.3) { order.push(turn.3) }
+    if not order.has(clump) { order.push(clump) }
   }
 
   order

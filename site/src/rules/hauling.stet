@@ -9,9 +9,13 @@ import ./piece { Piece }
 pub spec fn has_air(clump: Int, way: Direction, steps: Int, pieces: [Piece], air: Air) -> Bool {
   opaque
   any piece in pieces {
-    piece.state == :clumped(clump) and any next in air.open {
-      is_step(piece.square, way, next) and air.distance(next) == steps
-    }
+    piece.state == :clumped(clump) and has_air_beside(piece, way, steps, air)
+  }
+}
+
+pub spec fn has_air_beside(piece: Piece, way: Direction, steps: Int, air: Air) -> Bool {
+  any next in air.open {
+    is_step(piece.square, way, next) and air.distance(next) == steps
   }
 }
 
