@@ -1,5 +1,8 @@
 import test_tabs { BrowserTab, css, wait }
-import ./pages { caption, color_on, finish_burst, gauges, open_game, point_at_square }
+import ./pages {
+  caption, color_on, drawn_rows, finish_burst, gauges, open_cabin, open_game, point_at_square,
+  run_vents,
+}
 
 with test_tabs
 
@@ -63,4 +66,33 @@ test "a finger's first tap aims, a tap on the floor calls that off, and a second
   expect gauges(tab)[0] == "4"
   tab.tap("Filter 1")
   expect gauges(tab)[0] == "3"
+}
+
+test "each vent has its own forecast, and the burst ends where that said it would" {
+  tab = open_game()
+  open_cabin(tab, "2. Mind the ring")
+  tab.hover("Filter 1")
+  expect not shows_ring_stopping_at(tab, 5.0, 5.0)
+  tab.hover("Fan 2")
+  expect caption(tab) == "Fan 2 would move 4 pieces." and shows_ring_stopping_at(tab, 5.0, 5.0)
+  run_vents(tab, ["Fan 2"])
+  expect drawn_rows(tab, 11, 7) == ["....*....", ".........", "...*.....", ".........", "...*@...."]
+}
+
+test "there's no forecast while a burst is being shown, or once the game is over" {
+  tab = open_game()
+  tab.click("Filter 1")
+  expect caption(tab) == "" and tab.count(css(".aimed")) == 0
+  tab.click("Filter 1")
+  finish_burst()
+  point_at_square(tab, 11, 1.0, 3.0)
+  expect caption(tab) == "Filter 1 moved 4 pieces and filtered 3."
+}
+
+test "a finger that has aimed at one vent and taps another only aims again" {
+  tab = open_game()
+  open_cabin(tab, "2. Mind the ring")
+  tab.tap("Filter 1")
+  tab.tap("Fan 2")
+  expect gauges(tab)[0] == "5" and caption(tab) == "Fan 2 would move 4 pieces. Tap again to run it."
 }

@@ -34,6 +34,21 @@ test "the gauges keep pace with the picture" {
   expect gauges(tab) == ["3", "5", "Safe"]
 }
 
+test "a playback slides the pieces through each step of the burst" {
+  tab = open_game()
+  open_cabin(tab, "2. Mind the ring")
+  tab.set_frame_rate(50)
+  tab.press("2")
+
+  // A step takes 340 ms, and the pieces have arrived before it ends.
+  wait(300ms)
+  expect drawn_rows(tab, 11, 7) == ["..*......", ".........", ".*.......", "...@.....", "..*......"]
+  wait(340ms)
+  expect drawn_rows(tab, 11, 7) == ["...*.....", ".........", "..*......", ".........", "..*@....."]
+  wait(340ms)
+  expect drawn_rows(tab, 11, 7) == ["....*....", ".........", "...*.....", ".........", "...*@...."]
+}
+
 test "undo in the middle of a burst takes that burst back for good" {
   tab = open_game()
   tab.click("Filter 1")

@@ -42,3 +42,25 @@ test "a long search lets the player go on, and its hint is dropped if they do" {
   run_vents(tab, ["Fan 3"])
   expect tab.count(css(".hinted")) == 0
 }
+
+test "Undo and Restart drop a hint, which was about another scene" {
+  tab = open_game()
+  tab.press("1")
+  tab.press("h")
+  expect tab.count(css(".hinted")) == 1
+  tab.press(each("z", "r"))
+  expect tab.count(css(".hinted")) == 0 and caption(tab) == ""
+}
+
+test "the key for a hint does nothing once the game is over" {
+  (cabin, words) = each(
+    ("1. Good morning", "Filter 1 moved 4 pieces and filtered 3."),
+    ("2. Mind the ring", "Filter 1 lost the ring."),
+  )
+
+  tab = open_game()
+  open_cabin(tab, cabin)
+  run_vents(tab, ["Filter 1", "Filter 1"])
+  tab.press("h")
+  expect tab.count(css(".hinted")) == 0 and caption(tab) == words
+}

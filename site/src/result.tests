@@ -20,6 +20,14 @@ test "a win at par earns three stars, and Enter goes on to the next cabin" {
   expect gauges(tab) == ["5", "3", "Safe"] and card(tab) == []
 }
 
+test "a win in one burst over par earns two stars" {
+  tab = open_game()
+  open_cabin(tab, "4. Raspberry juice")
+  run_vents(tab, ["Fan 3", "Fan 2", "Filter 1", "Filter 1"])
+  expect card(tab) == ["Spotless!", "Clean in 4 bursts. It can be done in 3."]
+  expect stars_on_card(tab) == 2
+}
+
 test "the card waits until the burst has been shown" {
   tab = open_game()
   tab.click("Filter 1")

@@ -44,6 +44,14 @@ test "a forecast marks the wall that a clump is wedged on, and dims the air that
   expect is_still(tab, 8.0, 1.0) and not is_still(tab, 3.0, 4.0)
 }
 
+test "a forecast marks a wedge that's still to come" {
+  tab = open_game()
+  open_cabin(tab, "6. The cork")
+  tab.hover("Filter 1")
+  wait(400ms)
+  expect is_red_at(tab, 6.0, 4.5)
+}
+
 test "a forecast crosses out the filter that would take the ring" {
   tab = open_game()
   open_cabin(tab, "2. Mind the ring")

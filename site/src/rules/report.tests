@@ -10,6 +10,10 @@ test "a forecast counts what would move, be filtered and wedge" {
   expect account(cork, 0) == "Filter 1 moved 4 pieces, filtered 1 and wedged 1 clump."
 }
 
+test "a forecast counts a piece that has to wait before it moves" {
+  expect forecast(scene_of(["#V#", "#.#", "*.@"]), 0) == "Fan 1 would move 2 pieces."
+}
+
 test "a forecast warns of the ring, even if a fan would take it over the filter" {
   expect forecast(scene_of(["V.F.@*"]), 0) == "Careful! Fan 1 would lose the ring."
   expect account(scene_of(["V.F.@*"]), 1) == "Filter 2 lost the ring."
