@@ -28,3 +28,9 @@ test "a spill is found soon, in one of the cabins, and its par is the fewest bur
   for vent in solve(level.start(), level.par) else [] { game.run(vent) }
   expect game.outcome() == :won
 }
+
+test "each spill is new" {
+  drawings =
+    List.filled_by(10, seed => spill_from(seed).0.drawing) + levels.map(level => level.drawing)
+  expect Set.of(drawings).size == 10 + levels.size
+}
