@@ -43,36 +43,71 @@ The brief left these open:
 
 ## What's proved
 
-These hold for any cabin and any run of bursts. The claims are in site/src/rules/, and say nothing
-of a call that panics, as one would with a coordinate near 2^63.
+These hold for any cabin and any run of bursts. The claims are in site/src/rules/. They say nothing
+of a call that panics, as one would with a coordinate near 2^63 or a vent that isn't there, or of
+one that never ends.
+
+Of the step that the game runs (`Scene.step`, and the files named):
 
 - **The air takes the shortest open route.** Its distances are exact, and it reaches every square
-  that walls and clumps leave connected to the vent (air.stet, clumps.stet).
+  that walls and clumps leave connected to the vent. If a clump covers the vent, nothing moves
+  (air.stet, clumps.stet).
 - **A loose piece only steps to a square that's one nearer the vent,** and it passes over a nearer
   square, or waits, only if another piece has that square once the loose pieces have moved. Ties go
-  up, right, down, left (drift.stet, scene.stet).
+  up, right, down, left. Of two pieces that want one square, the first in reading order has first
+  choice (drift.stet).
+- **A clump moves one square, in the first way that it's pulled and its whole shape fits,** and
+  stays if there's no such way. The clumps take their turns in the order that the rules give. One
+  that's pulled only into walls stays, and just those are called wedged (hauling.stet, clumps.stet).
 - **A clump keeps its exact shape,** and never comes apart. It may gain pieces, and it goes into a
-  filter whole (clumps.stet, scene.stet, game.stet).
+  filter whole (clumps.stet, game.stet).
+- A crumb and a droplet that touch at the end of a step are in one clump, or in one filter. Pieces
+  and clumps join only through such touches, and the ring is never in a clump (sticking.stet,
+  settling.stet).
+- A piece goes into a filter only if it, or the clump that it's in once things have stuck, is over
+  that filter. So the ring is lost only by landing on one. Nothing is left floating over a filter
+  (filters.stet, settling.stet).
+
+Of a game:
+
 - **Every original piece is in the cabin or counted in a filter,** whatever is run or undone. None
   changes kind, leaves a filter, enters a wall or shares a square. The counts of what's afloat and
   what's in each filter add up to all the pieces (scene.stet, game.stet).
-- A crumb and a droplet that touch at the end of a step are in one clump, and a loose piece sticks
-  only by such a touch (sticking.stet, scene.stet).
-- A piece goes into a filter only if it or its clump is over that filter (filters.stet).
-- The game is won exactly when the ring is afloat and nothing else is. The limit on bursts is never
-  passed, a refused burst changes nothing, and Undo takes back just the last one (game.stet).
-- Recording a win never makes a best result worse (progress.stet).
+- A burst is three steps. The one that the game and the solver run ends in the same scene as the one
+  that's worked out for the forecast and the playback (scene.stet).
+- A level's game has a limit of par plus two. No run, Undo or Restart changes that limit or the
+  opening scene, and the limit is never passed (levels.stet, game.stet).
+- The game is won exactly when the ring is afloat and nothing else is, and otherwise lost when the
+  ring is in a filter or the bursts have run out. A burst is refused exactly when the game is over
+  or it would end with every piece as it was, and then nothing changes. Undo takes back just the
+  last burst, and Restart all of them (game.stet).
+- Recording a win keeps the better result for that cabin, and changes no other cabin's. A win earns
+  three stars at par, two at one over and one at two over (progress.stet). The page records only a
+  game that's been won, and writes to storage nowhere else but for the sound's switch (session.stet,
+  app.stet).
 
 ## What's only tested
 
-- Which way a clump goes and when it wedges, which of two pieces gets a square that both want, and
-  that two clumps merge only by touching. Besides examples, the movement is compared with a second,
-  slow version of the rules on random cabins (rules/model.tests).
-- That each cabin can be won at par and in no fewer, by trying every shorter run. That following the
-  hints wins, and that a sample of surprise spills have the right par.
-- All that the page shows and does: the gauges, the captions, the mouse, keys and touch, saving, and
+The proofs start from a cabin and its pieces, and stop at the scenes and the numbers. These aren't
+proved:
+
+- Reading a cabin from its drawing.
+- That each cabin can be won at par and in no fewer, by trying every shorter run.
+- The solver, the hints and the surprise spills, which are compared with trying every run: the
+  solver on random cabins, the hints in every game of the first five cabins, and thirty spills'
+  pars.
+- The words of a forecast, which are compared with what the game then does on random cabins. Whether
+  it would lose the ring, and how much it would filter, are proved, but not the sentence.
+- That the page keeps the level's own game, and plays back the burst that was run. These two are
+  `tested claim`s in session.stet, which are checked after each event of a page test, and never in a
+  release. Examples check that the page forecasts the vent that's aimed at, and saves a win under
+  the right cabin's name, even with two tabs open.
+- All else that the page shows and does: the gauges, the captions, the mouse, keys and touch, and
   the layout on a phone. The tests read the pieces, arrows and warnings back from the canvas's
   pixels, and play the whole game through.
+
+In case a claim misstates a rule, the movement is also compared with a second, slow version of the
+rules on random cabins (rules/model.tests).
 
 The sounds are played in the tests, but nothing checks how they sound, or how the splashes look.
 
@@ -80,7 +115,8 @@ The sounds are played in the tests, but nothing checks how they sound, or how th
 
 site/src/rules/ has the rules, with no vars or views, and site/src/art/ draws them. In site/src/,
 session.stet and aim.stet hold the state of play, and most of the rest are views. To add a cabin,
-draw it in rules/levels.stet, and the tests will check its par.
+draw it in rules/levels.stet, and the tests will check its par. rules/hauling.stet has no code: it
+says where a clump has to go, and rules/clumps.stet is proved against it.
 
 The page uses Stet's look, icons, dialog and shortcuts. It leaves extra/undo, since the game's own
 list of scenes is what its proofs are about, and toasts and tooltips, since the one caption under
