@@ -96,3 +96,12 @@ test "a finger that has aimed at one vent and taps another only aims again" {
   tab.tap("Fan 2")
   expect gauges(tab)[0] == "5" and caption(tab) == "Fan 2 would move 4 pieces. Tap again to run it."
 }
+
+test "a tap while a burst is being shown only aims, so the ring isn't lost without a warning" {
+  tab = open_game()
+  open_cabin(tab, "2. Mind the ring")
+  for _ in 0..3 { tab.tap("Filter 1") }
+  finish_burst()
+  expect gauges(tab) == ["4", "1", "Safe"]
+  expect caption(tab) == "Careful! Filter 1 would lose the ring. Tap again to run it."
+}
