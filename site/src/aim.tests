@@ -1,7 +1,8 @@
+import random
 import test_tabs { BrowserTab, css, wait }
 import ./pages {
   caption, color_on, drawn_rows, finish_burst, gauges, open_cabin, open_game, point_at_square,
-  run_vents,
+  run_vents, tap_square,
 }
 
 with test_tabs
@@ -104,4 +105,39 @@ test "a tap while a burst is being shown only aims, so the ring isn't lost witho
   finish_burst()
   expect gauges(tab) == ["4", "1", "Safe"]
   expect caption(tab) == "Careful! Filter 1 would lose the ring. Tap again to run it."
+}
+
+// The vents of the sixth cabin, and the squares that they're on.
+const cork_vents: List<(Text, F64, F64)> = [
+  ("Filter 1", 1.0, 2.0), ("Fan 2", 9.0, 3.0), ("Fan 3", 4.0, 5.0), ("Filter 4", 7.0, 5.0),
+]
+
+fn bursts_left(tab: BrowserTab) -> Int { gauges(tab)[0].to_int() else panic("it's a number") }
+
+test "whatever came before, a tap runs a vent just when the caption offers to run that vent" {
+  set_time_limit(120s)
+  var rng = random.new(each(0..2)), vent = 0, bursts_run = 0
+  tab = open_game()
+  tab.set_frame_rate(1)
+  open_cabin(tab, "6. The cork")
+  for _ in 0..30 {
+    match rng.below(10) {
+      0 | 1 => finish_burst()
+      2 => wait(400ms)
+      3 => if tab.is_enabled("Undo") { tab.tap("Undo") }
+      4 => if tab.is_enabled("Hint") { tab.tap("Hint") }
+      5 | 6 => vent = rng.below(cork_vents.size)
+      else => {}
+    }
+
+    if tab.count(css(".result")) > 0 { tab.tap("Restart") }
+    (name, x, y) = cork_vents[vent]
+    (shown, left) = (caption(tab), bursts_left(tab))
+    is_offered = shown.contains(name) and shown.ends_with("Tap again to run it.")
+    if rng.below(2) == 0 { tab.tap(name) } else { tap_square(tab, 11, x, y) }
+    expect bursts_left(tab) == if is_offered { left - 1 } else { left }
+    if is_offered { bursts_run += 1 }
+  }
+
+  expect bursts_run >= 3
 }

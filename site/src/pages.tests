@@ -41,6 +41,12 @@ pub fn point_at_square(tab: BrowserTab, columns: Int, x: F64, y: F64) {
   tab.point_at(css("#board"), (x + 0.5) * side, (y + 0.5) * side)
 }
 
+pub fn tap_square(tab: BrowserTab, columns: Int, x: F64, y: F64) {
+  side = square_side(tab, columns)
+  tab.finger_down(css("#board"), (x + 0.5) * side, (y + 0.5) * side)
+  tab.finger_up()
+}
+
 // `x` and `y` are in squares, from the cabin's top left corner.
 pub fn color_on(tab: BrowserTab, columns: Int, x: F64, y: F64) -> TestColor {
   side = square_side(tab, columns)
