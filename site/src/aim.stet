@@ -42,9 +42,10 @@ pub fn blur(vent: Int) {
   if not @is_by_finger and @aimed == vent { @aimed = none }
 }
 
-// A click or a tap, which may have missed all the vents.
+// A click or a tap, which may have missed all the vents. A finger runs only the vent whose forecast
+// is showing, and during a playback none is.
 pub fn press(target: Int?) {
-  is_confirmed = not @is_by_finger or @aimed == target
+  is_confirmed = not @is_by_finger or @forecast?.vent == target
   @aimed = target
   if is_confirmed and target is some(vent) { session.run(vent) }
 }
