@@ -37,3 +37,12 @@ test "a spill that's still being made never replaces a game that the player went
   wait(5s)
   expect title(tab) == "Good morning" and gauges(tab) == ["3", "3", "Safe"]
 }
+
+test "a finger that has run a burst is told that its spill is coming" {
+  tab = open_game()
+  for _ in 0..2 { tab.tap("Filter 1") }
+  finish_burst()
+  tab.tap("Cabins")
+  tab.tap(css(".surprise"))
+  expect caption(tab) == "Spilling breakfast…"
+}
