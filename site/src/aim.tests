@@ -141,3 +141,52 @@ test "whatever came before, a tap runs a vent just when the caption offers to ru
 
   expect bursts_run >= 3
 }
+
+type Pointer = mouse | keyboard | finger
+
+fn aim_with(tab: BrowserTab, pointer: Pointer, vent: Str) {
+  match pointer {
+    :mouse => tab.hover(vent)
+    :keyboard => tab.focus(vent)
+    :finger => tab.tap(vent)
+  }
+
+  expect caption(tab).contains("{vent} would")
+}
+
+test "however a vent was aimed at, the caption answers what the player asks for next" {
+  pointer = each(Pointer.all)
+  (key, answer) = each(
+    ("1", "Filter 1 wouldn't move anything."),
+    ("h", "Try Fan 2. You can win in 2 more bursts."),
+    ("c", "Spilling breakfast…"),
+  )
+
+  tab = open_game()
+  tab.set_frame_rate(1)
+  open_cabin(tab, "6. The cork")
+  for _ in 0..2 { tab.press("1") }
+  finish_burst()
+  aim_with(tab, pointer, "Fan 2")
+  tab.press(key)
+  if key == "c" { tab.press_in(css(".surprise"), "enter") }
+  expect caption(tab) == answer
+}
+
+test "however a vent was aimed at while a hint was being found, the caption then gives the hint" {
+  tab = open_game()
+  open_cabin(tab, "7. The long way")
+  tab.press("h")
+  expect caption(tab) == "Thinking…"
+  aim_with(tab, each(Pointer.all), "Fan 3")
+  wait(200ms)
+  expect caption(tab) == "Try Fan 1. You can win in 4 more bursts."
+}
+
+test "pressing a vent that would move nothing leaves it aimed at, so its forecast can show why" {
+  tab = open_game()
+  open_cabin(tab, "6. The cork")
+  run_vents(tab, ["Filter 1", "Filter 1"])
+  tab.click("Filter 1")
+  expect tab.name_of(css(".aimed")) == "Filter 1"
+}
