@@ -46,6 +46,8 @@ pub fn blur(vent: Int) {
 // is showing, and during a playback none is.
 pub fn press(target: Int?) {
   is_confirmed = not @is_by_finger or @forecast?.vent == target
-  @aimed = target
   if is_confirmed and target is some(vent) { session.run(vent) }
+
+  // Even a vent that was refused stays aimed at, since its forecast shows why.
+  @aimed = target
 }

@@ -38,7 +38,9 @@ pub live position = levels.find(@level)
 pub live scene = if @playback is some(step) { step.before } else { @game.scene() }
 pub live outcome: Outcome = if @playback is none { @game.outcome() } else { :playing }
 pub live is_spilling = spill.running
-pub live is_waiting = @playback is none and @game.outcome() == :playing
+
+// It's the player's turn, in a cabin that isn't about to be replaced.
+pub live is_waiting = @playback is none and not @is_spilling and @game.outcome() == :playing
 
 // The game in play is always this level's, with this level's limit.
 tested claim @game.burst_limit == @level.par + 2 and @game.scenes[0] == @level.start()
@@ -63,7 +65,7 @@ pub fn Playback.progress(self) -> F64 {
 pub fn run(vent: Int) {
   before = copy @game.scene()
   @game.run(vent) catch refusal {
-    if refusal == :nothing_would_move { @notice = report.forecast(before, vent) }
+    if refusal == :nothing_would_move { answer(report.forecast(before, vent)) }
     return
   }
 
@@ -118,7 +120,7 @@ pub fn open_surprise() {
 action spill() {
   restart if running
 
-  @notice = "Spilling breakfast…"
+  answer("Spilling breakfast…")
   var search = SpillSearch(Random.below(1_000_000_000))
   loop {
     for _ in 0..searches_per_pause {
@@ -144,25 +146,30 @@ pub fn restart() {
 pub fn ask_for_hint() {
   if @game.outcome() != :playing { return }
   start_turn()
-  aim.clear()
   think()
 }
 
 action think() {
   restart if running
 
-  @notice = "Thinking…"
+  answer("Thinking…")
   var search = HintSearch(@game)
   loop {
     for _ in 0..searches_per_pause {
       found = search.advance() else continue
       @hint = found
-      @notice = found.words(@game)
+      answer(found.words(@game))
       return
     }
 
     await sleep(1ms)
   }
+}
+
+// Answers something that the player asked for. A forecast would cover that, so the aim is dropped.
+fn answer(words: Str) {
+  aim.clear()
+  @notice = words
 }
 
 // Drops whatever belonged to the scene that has just been left.
