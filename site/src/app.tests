@@ -106,3 +106,13 @@ test "Undo and Restart give back the bursts that were spent, and no more" {
     expect gauges(tab)[0] == "{left}" and tab.count(css(".bursts i")) == 9
   }
 }
+
+test "a phone that's 320 pixels wide shows the sound's switch and the last vent whole" {
+  tab = open_game()
+  tab.resize(320, 568)
+  open_cabin(tab, "15. The wedding breakfast")
+  for target in ["Sound", "Fan 4"] {
+    box = tab.bounding_box(target)
+    expect box.x + box.width <= 320.0
+  }
+}
