@@ -116,3 +116,30 @@ test "a phone that's 320 pixels wide shows the sound's switch and the last vent 
     expect box.x + box.width <= 320.0
   }
 }
+
+// The narrowest window that gets each of the style sheet's layouts, and two small phones.
+const window_sizes: List<(Int, Int)> = [
+  (280, 650), (320, 568), (337, 640), (480, 320), (577, 320), (577, 560),
+]
+
+test "however narrow the window, nothing on any screen is cut off at the side" {
+  set_time_limit(120s)
+  tab = open_game()
+  tab.set_frame_rate(1)
+  open_cabin(tab, "15. The wedding breakfast")
+
+  // The cabin as it opens, the cards for a win and a loss, and the two dialogs.
+  (keys, shown) =
+    each(("", ".board"), ("1241332", ".won"), ("2", ".lost"), ("c", ".cabins"), ("?", ".help"))
+  for key in keys.chars { tab.press("{key}") }
+  finish_burst()
+  expect tab.is_visible(css(shown))
+  frames = css("html, .game > header, .vent, .tools button, .result, dialog")
+  var cut_off = List<(Int, Int)>()
+  for (width, height) in window_sizes {
+    tab.resize(width, height)
+    if tab.overflows_horizontally(frames) { cut_off.push((width, height)) }
+  }
+
+  expect cut_off == []
+}
