@@ -55,9 +55,9 @@ body {
 
 h1 {
   margin: 0 auto 0 0;
-  font-size: 1.35rem;
+  font-size: min(1.35rem, 5.5vw);
   font-weight: 800;
-  white-space: nowrap;
+  line-height: 1.1;
 }
 
 h1 span {
@@ -319,6 +319,8 @@ button.hinted {
 
 .result footer {
   display: flex;
+  flex-wrap: wrap;
+  justify-content: center;
   gap: 0.5rem;
 }
 
@@ -612,6 +614,16 @@ svg.outline {
 
   .result .stars {
     font-size: 1.4rem;
+  }
+}
+
+/* On the narrowest phones, four vents fit only with their numbers above their names. */
+
+@media (max-width: 21rem) {
+  .vent {
+    grid-template-columns: auto;
+    justify-items: center;
+    padding-inline: 0;
   }
 }
 
