@@ -87,6 +87,9 @@ pub fn Game.run(edit self, vent: Int) {
   claim succeeds == ((old self).outcome() == :playing and next.pieces != (old self).scene().pieces)
   claim if fails { identical(self, old self) } else { @scenes == old @scenes + [next] }
 
+  // The page explains a refusal by its reason, so it has to be the right one.
+  claim (fails :game_over) == ((old self).outcome() != :playing)
+
   if @outcome() != :playing { fail Refusal.game_over }
   after = @scene().after_burst(vent)
   if after.pieces == @scene().pieces { fail Refusal.nothing_would_move }
