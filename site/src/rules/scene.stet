@@ -28,6 +28,9 @@ pub fn Scene.of(plan: Plan) -> Scene? {
       }
   }
 
+  // A game opens with nothing stuck or filtered, except by the same touches as in a step.
+  claim if result is some(scene) { settles_by_touch(plan.cabin, plan.pieces, scene.pieces) }
+
   if not plan.pieces.all(piece => piece.state == :loose and piece.is_within(plan.cabin)) {
     return none
   }
