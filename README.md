@@ -5,8 +5,10 @@ every crumb and droplet into a filter, and keep the wedding ring out of it, in o
 There are fifteen cabins, and endless surprise spills.
 
 Point at a vent to see what it would do, and click to run it. With a finger, tap once to see and
-again to run. Undo and hints are free. The keys are 1 to 4 for the vents, Z to undo, R to restart,
-H for a hint, C for the cabins, M for the sound and ? for help. Stars are saved in the browser.
+again to run: a tap runs only the vent whose forecast is showing. There's no forecast while a burst
+is being shown or a spill is being made. Undo and hints are free. The keys are 1 to 4 for the vents,
+Z to undo, R to restart, H for a hint, C for the cabins, M for the sound and ? for help. Stars are
+saved in the browser.
 
 It's written in Stet, whose pages are experimental. It has only been tried in Chromium.
 
@@ -14,6 +16,19 @@ It's written in Stet, whose pages are experimental. It has only been tried in Ch
     stet prove --thorough
     stet test --thorough --scripts    # the page tests need Chromium
     stet release                      # writes the site to site/dist
+
+## Questions for the owner
+
+- **May a loose piece wait?** The brief says that loose pieces "always" step nearer the vent. Here a
+  square holds one piece, so one waits if every nearer square is taken. If pieces could share a
+  square, only still air would stop them, but every par would have to be found again.
+- **Should the last crumb end the game at once?** Here a burst runs to its end, so the ring can be
+  lost after the cabin is clean. The forecast warns of it.
+- **Should an unfinished game be kept?** Only stars are saved. A reload, Restart or choosing any
+  cabin, even the one that's open, drops the bursts so far, and Undo can't bring them back. A
+  surprise spill that's been left can't be opened again.
+- **Should a pen tap twice, as a finger does?** It counts as a mouse, so one that can't hover runs a
+  vent without showing its forecast.
 
 ## The rules
 
@@ -71,27 +86,29 @@ Of the step that the game runs (`Scene.step`, and the files named):
 Of a game:
 
 - **Every original piece is in the cabin or counted in a filter,** whatever is run or undone. None
-  changes kind, leaves a filter, enters a wall or shares a square. The counts of what's afloat and
-  what's in each filter add up to all the pieces (scene.stet, game.stet).
+  changes kind, leaves a filter, floats off the cabin's floor or shares a square. The counts of
+  what's afloat and what's in each filter add up to all the pieces (scene.stet, game.stet).
+- It opens with each piece where the plan has it, and with nothing stuck or swallowed except as at
+  the end of a step (scene.stet).
 - A burst is three steps. The one that the game and the solver run ends in the same scene as the one
   that's worked out for the forecast and the playback (scene.stet).
 - A level's game has a limit of par plus two. No run, Undo or Restart changes that limit or the
   opening scene, and the limit is never passed (levels.stet, game.stet).
 - The game is won exactly when the ring is afloat and nothing else is, and otherwise lost when the
   ring is in a filter or the bursts have run out. A burst is refused exactly when the game is over
-  or it would end with every piece as it was, and then nothing changes. Undo takes back just the
-  last burst, and Restart all of them (game.stet).
-- Recording a win keeps the better result for that cabin, and changes no other cabin's. A win earns
-  three stars at par, two at one over and one at two over (progress.stet). The page records only a
-  game that's been won, and writes to storage nowhere else but for the sound's switch (session.stet,
-  app.stet).
+  or it would end with every piece as it was. Then nothing changes, and the refusal gives the right
+  reason. Undo takes back just the last burst, and Restart all of them (game.stet).
+- `Progress.record` keeps the better result for a cabin, and changes no other cabin's. A win earns
+  three stars at par, two at one over and one at two over (progress.stet). The page writes to
+  storage only once a game has been won, or for the sound's switch (session.stet, app.stet). What it
+  writes is only tested.
 
 ## What's only tested
 
 The proofs start from a cabin and its pieces, and stop at the scenes and the numbers. These aren't
 proved:
 
-- Reading a cabin from its drawing.
+- Reading a cabin from its drawing, and so that no wall is counted as floor.
 - That each cabin can be won at par and in no fewer, by trying every shorter run.
 - The solver, the hints and the surprise spills, which are compared with trying every run: the
   solver on random cabins, the hints in every game of the first five cabins, and thirty spills'
@@ -100,11 +117,13 @@ proved:
   it would lose the ring, and how much it would filter, are proved, but not the sentence.
 - That the page keeps the level's own game, and plays back the burst that was run. These two are
   `tested claim`s in session.stet, which are checked after each event of a page test, and never in a
-  release. Examples check that the page forecasts the vent that's aimed at, and saves a win under
-  the right cabin's name, even with two tabs open.
+  release. Examples check that the page forecasts the vent that's aimed at.
+- That a win is saved under the right cabin's name, with the bursts that it took, and beside the
+  results that were there, even with two tabs open, and that the stars are added up rightly.
 - All else that the page shows and does: the gauges, the captions, the mouse, keys and touch, and
-  the layout on a phone. The tests read the pieces, arrows and warnings back from the canvas's
-  pixels, and play the whole game through.
+  the layout in windows as narrow as 280 pixels. The tests read the pieces, arrows and warnings back
+  from the canvas's pixels, check random taps against what the caption offered, and play the whole
+  game through.
 
 In case a claim misstates a rule, the movement is also compared with a second, slow version of the
 rules on random cabins (rules/model.tests).
