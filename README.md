@@ -17,19 +17,6 @@ It's written in Stet, whose pages are experimental. It has only been tried in Ch
     stet test --thorough --scripts    # the page tests need Chromium
     stet release                      # writes the site to site/dist
 
-## Questions for the owner
-
-- **May a loose piece wait?** The brief says that loose pieces "always" step nearer the vent. Here a
-  square holds one piece, so one waits if every nearer square is taken. If pieces could share a
-  square, only still air would stop them, but every par would have to be found again.
-- **Should the last crumb end the game at once?** Here a burst runs to its end, so the ring can be
-  lost after the cabin is clean. The forecast warns of it.
-- **Should an unfinished game be kept?** Only stars are saved. A reload, Restart or choosing any
-  cabin, even the one that's open, drops the bursts so far, and Undo can't bring them back. A
-  surprise spill that's been left can't be opened again.
-- **Should a pen tap twice, as a finger does?** It counts as a mouse, so one that can't hover runs a
-  vent without showing its forecast.
-
 ## The rules
 
 A burst runs one vent, a fan or a filter, for three steps. In each step:
@@ -49,12 +36,52 @@ over par.
 
 The brief left these open:
 
-- A square holds one piece. So a loose piece waits if every nearer square is taken, as it does in
-  still air or on the fan itself.
+- A blocked piece waits. A square holds one piece, so a loose one stays where it is if every nearer
+  square is taken, as it does in still air or on the fan itself.
 - The ring drifts like any loose piece, but nothing sticks to it. Droplets count as food.
 - A filter swallows even when another vent is the one that's running.
 - A burst always runs to its end, so the ring can be lost after the last crumb has gone.
 - A burst that would move nothing isn't spent.
+- An unfinished game isn't kept. A reload, Restart or choosing any cabin drops the bursts so far.
+- A pen counts as a mouse, so it runs a vent with one tap.
+
+## The Workshop
+
+The Workshop is reached from the list of cabins. Two rules always hold:
+
+- Every cabin that can be played, whether drawn, saved or received, can be won in the par that's
+  shown, and in no fewer.
+- Nothing that's made, opened or deleted changes the fifteen cabins, their stars, or the other saved
+  cabins.
+
+**Drawing.** Start from an empty hull, or from the opening of the cabin in play, a spill included.
+Paint squares by mouse, finger or keyboard, one thing to a square. Undo takes back a stroke. The
+cabin can also be typed, pasted and copied as text, a row to a line. The draft survives a reload.
+
+    #  wall     V  fan       *  crumb      a space is outside
+    .  floor    F  filter    o  droplet
+    =  hatch                 @  the ring
+
+**Checking.** A cabin is at most 13 squares wide and 9 tall, walls included. It has exactly one ring,
+1 to 12 pieces of food, and 1 to 4 vents, at least one a filter. Every square that isn't wall or
+outside has neither the drawing's edge nor outside on any of its four sides. Vents are numbered in
+reading order, and a crumb and a droplet that touch start stuck. After each change the Workshop says
+what's wrong, or else "Checking…" and then the par or "No win in 7 bursts or fewer". Painting never
+waits for that. Play, Save and Copy link work only while a par is shown.
+
+**Playing.** A made cabin plays like any other, and has a way back to the Workshop.
+
+**Keeping.** Save puts a cabin under "My cabins", where it can be played, edited, renamed, or deleted
+after confirming. A name has 1 to 30 characters, and needn't be unique. There's room for 30 cabins.
+Saving an edit replaces that cabin: changed squares clear its stars, and a new name alone doesn't.
+Only saved cabins keep stars, and these never count toward the 45. If the browser won't save, the
+page says so.
+
+**Sending.** Copy link is offered in the Workshop, and for whatever cabin is in play. The link holds
+the name and the cabin, needs no server, and opens that cabin at its start. Opening it saves nothing,
+and leaves the draft alone. Save is offered for a received cabin and for a spill. A link that can't
+be read, or whose cabin the Workshop wouldn't let be played, gets a message, and the game opens as
+usual. If copying is refused, the page shows the link.
 
 ## What's proved
 
