@@ -55,7 +55,7 @@ pub fn Scene.air(self, vent: Int) -> Air {
 // `after` has the same cabin and the very same pieces, what was in a filter is still in it, and
 // every clump has its shape.
 pub spec fn follows(before: Scene, after: Scene) -> Bool {
-  after.cabin == before.cabin
+  identical(after.cabin, before.cabin)
     and after.pieces.size == before.pieces.size
     and keeps_shapes(before.pieces, after.pieces)
     and every i, piece in before.pieces {
