@@ -46,3 +46,6 @@ pub fn Square.neighbors(self) -> List<Square> {
 
   [@toward(:up), @toward(:right), @toward(:down), @toward(:left)]
 }
+
+// A player counts rows and columns from 1.
+pub fn Square.words(self) -> Text { "Row {@y + 1}, column {@x + 1}" }

@@ -1,0 +1,106 @@
+// A cabin as it's being made. Unlike a plan, it holds whatever has been typed, right or wrong.
+import ./grid { Square }
+
+pub const most_columns = 13
+pub const most_rows = 9
+
+pub table Brush | symbol: Char | label: Str {
+  wall          | '#'          | "Wall"
+  floor         | '.'          | "Floor"
+  hatch         | '='          | "Hatch"
+  fan           | 'V'          | "Fan"
+  filter        | 'F'          | "Filter"
+  crumb         | '*'          | "Crumb"
+  droplet       | 'o'          | "Droplet"
+  ring          | '@'          | "Ring"
+  outside       | ' '          | "Outside"
+}
+
+pub fn Brush.of(symbol: Char) -> Brush? { Brush.all.first_where(brush => brush.symbol == symbol) }
+
+// A square that's left out is outside, and so is all that lies past the drawing's edge.
+pub type Drawing { pub readonly symbols: Map<Square, Char> = Map() }
+  claim every _, symbol in @symbols { symbol != ' ' }
+
+// Text is often pasted with an indent, so a margin is dropped if the cabin wouldn't fit with it.
+pub fn Drawing.of(text: Str) -> Drawing {
+  var typed = Drawing {}
+  for y, row in text.lines() {
+    var x = 0
+    for symbol in row.chars {
+      typed.put(Square { x, y }, symbol)
+      x += 1
+    }
+  }
+
+  typed.moved(
+    if typed.width() > most_columns { typed.left_margin() } else { 0 },
+    if typed.height() > most_rows { typed.top_margin() } else { 0 },
+  )
+}
+
+pub fn Drawing.at(self, square: Square) -> Char { @symbols.get(square) else ' ' }
+
+pub fn Drawing.put(edit self, square: Square, symbol: Char) {
+  claim every other: Square {
+    @at(other) == if other == square { symbol } else { (old self).at(other) }
+  }
+
+  if symbol == ' ' { @symbols.swap_remove(square) } else { @symbols[square] = symbol }
+}
+
+pub fn Drawing.width(self) -> Int {
+  claim every square, _ in @symbols { square.x < result }
+  claim result == 0 or any square, _ in @symbols { square.x == result - 1 }
+
+  @symbols.keys().map(square => square.x + 1).max() else 0
+}
+
+pub fn Drawing.height(self) -> Int {
+  claim every square, _ in @symbols { square.y < result }
+  claim result == 0 or any square, _ in @symbols { square.y == result - 1 }
+
+  @symbols.keys().map(square => square.y + 1).max() else 0
+}
+
+fn Drawing.left_margin(self) -> Int { @symbols.map((square, _) => square.x).min() else 0 }
+
+fn Drawing.top_margin(self) -> Int { @symbols.map((square, _) => square.y).min() else 0 }
+
+fn Drawing.moved(self, left: Int, up: Int) -> Drawing {
+  var moved = Drawing {}
+  for square, symbol in @symbols {
+    moved.put(Square { x: square.x - left, y: square.y - up }, symbol)
+  }
+
+  moved
+}
+
+// The cabin alone, as it's played, saved and sent.
+pub fn Drawing.without_margins(self) -> Drawing { @moved(@left_margin(), @top_margin()) }
+
+// The squares that aren't outside, in reading order.
+pub fn Drawing.squares(self) -> List<Square> {
+  claim every square: Square { result.has(square) == @symbols.has(square) }
+
+  @symbols.keys().sorted_by(square => (square.y, square.x))
+}
+
+// A row to a line, with no spaces at the ends of the lines.
+pub fn Drawing.text(self) -> Text {
+  var text = "", x = 0, y = 0
+  for square in @squares() {
+    if square.y > y { x = 0 }
+    text.add("\n".repeat(square.y - y) + " ".repeat(square.x - x))
+    text.push_char(@at(square))
+    x = square.x + 1
+    y = square.y
+  }
+
+  text
+}
+
+// Whether the square is one of those that the largest cabin would cover.
+pub fn is_on_grid(square: Square) -> Bool {
+  0 <= square.x < most_columns and 0 <= square.y < most_rows
+}

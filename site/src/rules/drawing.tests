@@ -1,0 +1,30 @@
+import ./levels { levels }
+
+test "each of the fifteen cabins is written as it was read" {
+  text = levels[each(0..levels.size)].drawing
+  expect Drawing.of(text).text() == text
+}
+
+test "whatever is painted can be copied as text and pasted back" (strokes: List<(u8, u8, Brush)>) {
+  var drawing = Drawing {}
+  for (x, y, brush) in strokes { drawing.put(Square { x: x % 13, y: y % 9 }, brush.symbol) }
+  expect Drawing.of(drawing.text()) == drawing
+}
+
+test "line endings, and spaces and blank lines at the ends, aren't part of a drawing" {
+  expect Drawing.of("##{" ".repeat(20)}\r\n#.\r\n{"\n".repeat(20)}").text() == "##\n#."
+}
+
+test "a margin stays unless the cabin wouldn't fit with it" {
+  expect Drawing.of("\n  ##\n   #").text() == "\n  ##\n   #"
+  expect Drawing.of("\n  ##\n   #").without_margins().text() == "##\n #"
+  expect Drawing.of("   #############\n    #").text() == "#############\n #"
+  expect Drawing.of("\n" + " #\n".repeat(9)).text() == " #\n".repeat(8) + " #"
+}
+
+test "painting keeps what was mistyped, and a character of several bytes takes one square" {
+  var drawing = Drawing.of("é#x")
+  drawing.put(Square { x: 1, y: 0 }, Brush.outside.symbol)
+  drawing.put(Square { x: 3, y: 2 }, Brush.ring.symbol)
+  expect drawing.text() == "é x\n\n   @"
+}
