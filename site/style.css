@@ -440,16 +440,22 @@ dialog > header h2 {
   border-color: var(--gold);
 }
 
-.surprise {
+.more {
+  display: flex;
   flex-wrap: wrap;
-  width: 100%;
+  gap: 0.6rem;
+}
+
+.more button {
+  flex: 1 1 19rem;
+  flex-wrap: wrap;
   height: auto;
   min-height: 3rem;
   background: #22355a;
   font-weight: 700;
 }
 
-.surprise small {
+.more small {
   color: var(--soft);
   font-weight: 400;
 }
@@ -640,6 +646,153 @@ svg.outline {
 
   .game > main {
     row-gap: 0.4rem;
+  }
+}
+
+/* The Workshop. It's one column that scrolls, unless the window is wide enough for more. */
+
+.game > main.workshop {
+  grid-template:
+    "briefing"
+    "stage"
+    "verdict"
+    "brushes"
+    "actions"
+    "papers"
+    / minmax(0, 1fr);
+  align-content: start;
+  gap: 0.6rem;
+}
+
+.workshop .briefing {
+  display: flex;
+  flex-wrap: wrap;
+  align-items: center;
+  justify-content: space-between;
+  column-gap: 0.5rem;
+}
+
+.workshop .briefing h2 {
+  margin: 0;
+  outline: none;
+}
+
+.workshop button:not(.primary, .ghost, .plain),
+.workshop input,
+.workshop textarea {
+  border-color: var(--line);
+  background: var(--glass);
+}
+
+.verdict {
+  grid-area: verdict;
+  display: grid;
+  place-items: center;
+  min-height: 3.4rem;
+  margin: 0;
+  font-size: 0.9rem;
+  line-height: 1.3;
+  text-align: center;
+}
+
+.verdict span {
+  padding: 0.45rem 1.1rem;
+  border: 1px solid var(--line);
+  border-radius: 1.2rem;
+  background: var(--glass);
+}
+
+.verdict.faulty span {
+  border-color: var(--alarm);
+}
+
+.verdict.playable span {
+  border-color: var(--gold);
+  color: var(--gold);
+  font-size: 1.3rem;
+  font-weight: 800;
+}
+
+.papers {
+  grid-area: papers;
+  display: grid;
+  grid-template-columns: minmax(0, 1fr);
+  align-content: start;
+  gap: 0.9rem;
+}
+
+.workshop label,
+.starts > span {
+  color: var(--soft);
+  font-size: 0.85rem;
+  font-weight: 400;
+}
+
+.as-text textarea {
+  height: calc(9lh + 2rem);
+  max-height: none;
+  color: white;
+  font: 1rem / 1.25 ui-monospace, Menlo, Consolas, monospace;
+  font-variant-ligatures: none;
+  letter-spacing: 0.2em;
+  white-space: pre;
+  resize: none;
+}
+
+.starts {
+  display: grid;
+  grid-template-columns: minmax(0, 1fr);
+  gap: 0.4rem;
+}
+
+.starts button {
+  flex-direction: column;
+  gap: 0;
+  height: auto;
+  min-height: 2.75rem;
+  padding-block: 0.3rem;
+  white-space: normal;
+  overflow-wrap: anywhere;
+}
+
+.starts small {
+  color: var(--soft);
+  font-weight: 400;
+}
+
+@media (min-aspect-ratio: 1) and (min-width: 36.01rem) {
+  .game > main.workshop {
+    grid-template:
+      "briefing stage" auto
+      "brushes stage" auto
+      "actions stage" minmax(min-content, 1fr)
+      "actions verdict" 4.6rem
+      "papers papers" auto
+      / 19.5rem minmax(0, 1fr);
+    gap: 0.7rem 1.5rem;
+  }
+
+  .papers {
+    grid-template-columns: 19.5rem minmax(0, 19.5rem);
+    align-items: start;
+    column-gap: 1.5rem;
+  }
+}
+
+@media (min-aspect-ratio: 1) and (min-width: 70rem) {
+  .game > main.workshop {
+    grid-template:
+      ". stage ." 1fr
+      "briefing stage papers" auto
+      "brushes stage papers" auto
+      "actions stage papers" auto
+      ". stage ." 1fr
+      ". verdict ." 4.6rem
+      / 19.5rem minmax(0, 1fr) 13.5rem;
+  }
+
+  .papers {
+    grid-template-columns: minmax(0, 1fr);
   }
 }
 

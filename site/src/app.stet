@@ -1,6 +1,7 @@
 // Crumbs in Orbit: a puzzle about clearing breakfast out of a weightless cabin.
 import icons { Icon }
 import ./aim
+import ./bench { Bench }
 import ./board { Board, Sky }
 import ./cabins { Cabins }
 import ./help { Help }
@@ -9,8 +10,9 @@ import ./panel { Briefing, Gauges, Tools, Vents }
 import ./result { Result }
 import ./session
 import ./sound
+import ./workshop
 
-claim never uses Storage.set except [session.record_win, sound.toggle]
+claim never uses Storage.set except [session.record_win, sound.toggle, workshop.keep]
 
 type Popup = cabins | help
 
@@ -34,17 +36,21 @@ view Page() {
   <div class="game dark" on.keydown={handle_key(event)}>
     <Sky/>
     <Header/>
-    <main>
-      <Briefing/>
-      <Gauges/>
-      <Board/>
-      <p class="caption" role="status"><span>{aim.words else session.notice}</span></p>
-      <div class="controls"><Vents/><Tools/></div>
-      <Result on.choose_cabin={@popup = :cabins}/>
-    </main>
+    if workshop.is_open { <Bench/> } else { <Play/> }
     if @popup == :cabins { <Cabins on.close={@popup = none}/> }
     if @popup == :help { <Help on.close={@popup = none}/> }
   </div>
+}
+
+view Play() {
+  <main>
+    <Briefing/>
+    <Gauges/>
+    <Board/>
+    <p class="caption" role="status"><span>{aim.words else session.notice}</span></p>
+    <div class="controls"><Vents/><Tools/></div>
+    <Result on.choose_cabin={@popup = :cabins}/>
+  </main>
 }
 
 view Header() {

@@ -5,6 +5,7 @@ import ./result { Stars }
 import ./rules/levels { Level, levels }
 import ./rules/progress { most_stars }
 import ./session
+import ./workshop
 
 pub view Cabins(on.close) {
   progress = session.progress
@@ -26,6 +27,7 @@ pub view Cabins(on.close) {
             autofocus={session.position == i}
             on.click={
               session.open(level)
+              workshop.close()
               on.close()
             }
           >
@@ -36,15 +38,27 @@ pub view Cabins(on.close) {
         </li>
       }
     </ol>
-    <button
-      class="surprise"
-      on.click={
-        session.open_surprise()
-        on.close()
-      }
-    >
-      <Icon name={icons.dices}/>"Surprise spill" <small>"A new puzzle every time"</small>
-    </button>
+    <div class="more">
+      <button
+        class="surprise"
+        on.click={
+          session.open_surprise()
+          workshop.close()
+          on.close()
+        }
+      >
+        <Icon name={icons.dices}/>"Surprise spill" <small>"A new puzzle every time"</small>
+      </button>
+      <button
+        class="to-workshop"
+        on.click={
+          workshop.open()
+          on.close()
+        }
+      >
+        <Icon name={icons.hammer}/>"Workshop" <small>"Make your own cabin"</small>
+      </button>
+    </div>
   </Dialog>
 }
 

@@ -1,27 +1,37 @@
 // The keyboard's shortcuts.
 import widgets/shortcuts { Command, Keys }
 import ./session
+import ./workshop
 
 pub type Action = run(vent: Int) | undo | restart | hint | cabins | sound | help
 
 const vent_keys: List<Keys> = ["1", "2", "3", "4"]
 
-const other_shortcuts: List<Command<Action>> = [
+const game_shortcuts: List<Command<Action>> = [
   Command { id: :undo, label: "Undo", keys: "z" },
   Command { id: :restart, label: "Restart", keys: "r" },
   Command { id: :hint, label: "Hint", keys: "h" },
+]
+
+const other_shortcuts: List<Command<Action>> = [
   Command { id: :cabins, label: "Cabins", keys: "c" },
   Command { id: :sound, label: "Sound on or off", keys: "m" },
   Command { id: :help, label: "How to play", keys: "?" },
 ]
 
-pub live shortcuts_now = List.filled_by(session.scene.cabin.vents.size, vent => {
+live vent_shortcuts = List.filled_by(session.scene.cabin.vents.size, vent => {
   Command {
     id: Action.run(vent),
     label: session.scene.cabin.vent_name(vent),
     keys: vent_keys[vent],
   }
-}) + other_shortcuts
+})
+
+pub live shortcuts_now = if workshop.is_open {
+  other_shortcuts
+} else {
+  @vent_shortcuts + game_shortcuts + other_shortcuts
+}
 
 var listener = shortcuts.Listener()
 

@@ -77,3 +77,22 @@ fn symbol_for(color: TestColor) -> Str {
   if color.r > 220 and color.g < 140 and color.b > color.g { return "o" }
   if 100 < color.r < 170 and color.r > color.b + 10 and color.g > color.b { "@" } else { "." }
 }
+
+pub fn open_workshop(tab: BrowserTab) {
+  tab.click("Cabins")
+  tab.click(css(".cabins button.to-workshop"))
+}
+
+// The smallest of cabins, which Filter 1 wins in one burst.
+pub const corridor = "#######\n#F.*.@#\n#######"
+
+pub fn paste_drawing(tab: BrowserTab, text: Str) {
+  tab.type("As text", "")
+  tab.paste("As text", text)
+}
+
+// What the Workshop says once any check is over.
+pub fn verdict(tab: BrowserTab) -> Text {
+  wait(400ms)
+  tab.texts(css(".verdict")).join("")
+}

@@ -1,0 +1,62 @@
+// The Workshop's screen.
+import icons { Icon }
+import ./rules/drawing { most_rows }
+import ./session
+import ./workshop
+
+pub view Bench() {
+  <main class="workshop">
+    <section class="briefing">
+      <h2 tabindex="-1" autofocus>"Workshop"</h2>
+      <button class="ghost small" on.click={workshop.close()}>
+        <Icon name={icons.arrow_left}/>"Back to the game"
+      </button>
+    </section>
+    <Verdict/>
+    <div class="papers">
+      <AsText/>
+      <Starts/>
+      if workshop.is_draft_unsaved {
+        <p class="alert warning" role="alert">
+          "This browser won't save your draft, so a reload would lose it."
+        </p>
+      }
+    </div>
+  </main>
+}
+
+view Verdict() {
+  <p
+    class="verdict"
+    class.faulty={not workshop.faults.is_empty()}
+    class.playable={workshop.level is not none}
+    role="status"
+  >
+    <span>{workshop.verdict}</span>
+  </p>
+}
+
+view AsText() {
+  <label class="as-text">
+    "As text"
+    <textarea
+      rows={most_rows}
+      wrap="off"
+      spellcheck="false"
+      autocapitalize="off"
+      autocorrect="off"
+      value={workshop.draft.text}
+      on.input={workshop.type_text(value)}
+    ></textarea>
+  </label>
+}
+
+view Starts() {
+  <div class="starts" role="group" aria-labelledby="starts-title">
+    <span id="starts-title">"Start again from"</span>
+    <button on.click={workshop.start_empty()}>"An empty hull"</button>
+    <button on.click={workshop.start(session.level.name, session.level.drawing)}>
+      "The cabin in play" <small>{session.level.name}</small>
+    </button>
+  </div>
+}

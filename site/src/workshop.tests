@@ -1,0 +1,67 @@
+import test_tabs { css, role, wait }
+import ./pages { corridor, gauges, open_cabin, open_game, open_workshop, paste_drawing, verdict }
+
+with test_tabs
+
+test "the Workshop opens on an empty hull, and says what that needs" {
+  tab = open_game()
+  open_workshop(tab)
+  expect tab.value("As text") == empty_hull
+  expect verdict(tab) == "It needs the ring. It needs a crumb or a droplet. It needs a filter."
+}
+
+test "a pasted cabin is checked, and an old par is never shown for a new drawing" {
+  tab = open_game()
+  open_workshop(tab)
+  paste_drawing(tab, corridor)
+  expect tab.is_visible("Checking…") and verdict(tab) == "Par 1"
+  paste_drawing(tab, "#######\n#F.*@.#\n#######")
+  expect tab.is_visible("Checking…") and verdict(tab) == "No win in 7 bursts or fewer"
+}
+
+test "each mistake gets its own reason, and no par" {
+  tab = open_game()
+  open_workshop(tab)
+  for (text, reason) in [
+    ("#######\n#F@*.@#\n#######", "It has 2 rings, and needs just one."),
+    ("#######\n#F...@#\n#######", "It needs a crumb or a droplet."),
+    ("#######\n#V.*.@#\n#######", "It needs a filter."),
+    ("##.####\n#F.*.@#\n#######", "Row 1, column 3 is open to the outside, and needs walling in."),
+    ("#######\n#Fx*.@#\n#######", "Row 2, column 3 has “x”, which isn't one of the symbols."),
+    ("##############\n#F.*.@#\n#######", "It's 14 squares wide, and the most is 13."),
+  ] {
+    paste_drawing(tab, text)
+    expect verdict(tab) == reason
+  }
+}
+
+test "the Workshop starts from the opening of the cabin in play, and leaves that game as it was" {
+  tab = open_game()
+  open_cabin(tab, "6. The cork")
+  tab.press("1")
+  open_workshop(tab)
+  tab.click(css(".starts button", showing: "The cork"))
+  expect verdict(tab) == "Par 4" and tab.value("As text").lines()[3] == "#...*=..@V#"
+  for key in ["1", "r", "z"] { tab.press(key) }
+  tab.click("Back to the game")
+  expect gauges(tab)[0] == "5"
+}
+
+test "the draft outlasts a reload, even with a mistake in it" {
+  (text, words) = each(("########\n#F*o..@#\n########", "Par 1"), ("#F*#", "It needs the ring."))
+  tab = open_game()
+  open_workshop(tab)
+  paste_drawing(tab, text)
+  tab.reload()
+  open_workshop(tab)
+  expect tab.value("As text") == text and verdict(tab).starts_with(words)
+}
+
+test "a browser that won't save the draft says so, and the Workshop still works" {
+  tab = open_game()
+  open_workshop(tab)
+  expect tab.count(css(".workshop .alert")) == 0
+  tab.set_storage_full(true)
+  paste_drawing(tab, corridor)
+  expect verdict(tab) == "Par 1" and tab.has_text(css(".workshop .alert"), "won't save your draft")
+}
