@@ -677,11 +677,58 @@ svg.outline {
   outline: none;
 }
 
-.workshop button:not(.primary, .ghost, .plain),
-.workshop input,
-.workshop textarea {
-  border-color: var(--line);
+.workshop button:not(.primary, .ghost, .plain) {
+  background: #22355a;
+}
+
+.workshop .stage {
+  aspect-ratio: 13 / 9;
+  width: 100%;
+  max-height: 55dvh;
+}
+
+.easel {
+  position: relative;
+  border-radius: 0.5rem;
+  cursor: crosshair;
+  touch-action: none;
+  user-select: none;
+}
+
+.brushes {
+  grid-area: brushes;
+  display: grid;
+  grid-template-columns: repeat(5, minmax(0, 1fr));
+  gap: 0.35rem;
+}
+
+.brushes button {
+  display: grid;
+  justify-items: center;
+  gap: 0.15rem;
+  padding: 0.35rem 0 0.25rem;
+  border: 2px solid var(--line);
+  border-radius: 0.8rem;
   background: var(--glass);
+  font-size: 0.75rem;
+  line-height: 1.15;
+  touch-action: manipulation;
+}
+
+.brushes button[aria-pressed="true"] {
+  border-color: var(--gold);
+  background: #22355a;
+}
+
+.brushes canvas {
+  width: 2.1rem;
+  border-radius: 0.4rem;
+}
+
+.brushes svg {
+  width: 2.1rem;
+  height: 2.1rem;
+  padding: 0.35rem;
 }
 
 .verdict {
@@ -715,10 +762,15 @@ svg.outline {
 
 .papers {
   grid-area: papers;
+  align-self: center;
   display: grid;
   grid-template-columns: minmax(0, 1fr);
   align-content: start;
-  gap: 0.9rem;
+  gap: 0.6rem;
+  padding: 0.75rem;
+  border: 1px solid var(--line);
+  border-radius: 1rem;
+  background: var(--glass);
 }
 
 .workshop label,
@@ -737,6 +789,26 @@ svg.outline {
   letter-spacing: 0.2em;
   white-space: pre;
   resize: none;
+}
+
+.legend {
+  display: flex;
+  flex-wrap: wrap;
+  gap: 0.25rem 0.6rem;
+  margin: 0;
+  padding: 0;
+  color: var(--soft);
+  font-size: 0.78rem;
+  list-style: none;
+}
+
+.legend li {
+  margin: 0;
+}
+
+.legend code {
+  margin-right: 0.25rem;
+  color: white;
 }
 
 .starts {
@@ -772,27 +844,22 @@ svg.outline {
     gap: 0.7rem 1.5rem;
   }
 
-  .papers {
-    grid-template-columns: 19.5rem minmax(0, 19.5rem);
-    align-items: start;
-    column-gap: 1.5rem;
+  .workshop .stage {
+    aspect-ratio: auto;
+    max-height: none;
   }
 }
 
 @media (min-aspect-ratio: 1) and (min-width: 70rem) {
   .game > main.workshop {
     grid-template:
-      ". stage ." 1fr
+      ". stage papers" 1fr
       "briefing stage papers" auto
       "brushes stage papers" auto
       "actions stage papers" auto
-      ". stage ." 1fr
+      ". stage papers" 1fr
       ". verdict ." 4.6rem
-      / 19.5rem minmax(0, 1fr) 13.5rem;
-  }
-
-  .papers {
-    grid-template-columns: minmax(0, 1fr);
+      / 19.5rem minmax(0, 1fr) 15rem;
   }
 }
 

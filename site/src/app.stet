@@ -26,6 +26,8 @@ fn handle_key(event: KeyEvent) {
     :undo => session.undo()
     :restart => session.restart()
     :hint => session.ask_for_hint()
+    :choose(brush) => workshop.choose(brush)
+    :undo_stroke => workshop.take_back()
     :cabins => @popup = :cabins
     :sound => sound.toggle()
     :help => @popup = :help

@@ -1,6 +1,7 @@
 // The Workshop's screen.
 import icons { Icon }
-import ./rules/drawing { most_rows }
+import ./easel { Brushes, Easel }
+import ./rules/drawing { Brush, most_rows }
 import ./session
 import ./workshop
 
@@ -12,7 +13,9 @@ pub view Bench() {
         <Icon name={icons.arrow_left}/>"Back to the game"
       </button>
     </section>
+    <Easel/>
     <Verdict/>
+    <Brushes/>
     <div class="papers">
       <AsText/>
       <Starts/>
@@ -47,8 +50,18 @@ view AsText() {
       autocorrect="off"
       value={workshop.draft.text}
       on.input={workshop.type_text(value)}
+      on.focus={workshop.begin_step()}
+      on.paste={workshop.begin_step()}
     ></textarea>
   </label>
+  <ul class="legend" aria-label="Symbols">
+    for brush in Brush.all {
+      <li>
+        <code>if brush == :outside { "space" } else { "{brush.symbol}" }</code>
+        {brush.name}
+      </li>
+    }
+  </ul>
 }
 
 view Starts() {

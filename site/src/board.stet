@@ -43,19 +43,26 @@ fn vent_near(event: PointerEvent) -> Int? {
 }
 
 fn keep_painting(canvas: HTMLCanvasElement) {
+  await animate(canvas, (pen, seconds) => {
+    cabin = session.scene.cabin
+    pen.scale(1.0 / F64(cabin.width), 1.0 / F64(cabin.height))
+    paint(pen, seconds else 0.0)
+    if seconds is not none { effects.draw(pen) }
+  })
+}
+
+// Has `draw` paint each frame, with a pen by which the canvas is 1 wide and 1 tall. The time that
+// it's given, in seconds, is none for someone who has asked for less motion.
+pub fn animate(canvas: HTMLCanvasElement, draw: fn(CanvasRenderingContext2D, F64?)) {
   pen = canvas.get_context("2d") else return
   loop {
     milliseconds = await Window.next_frame()
     match_screen(canvas)
-    cabin = session.scene.cabin
     pen.reset_transform()
     pen.clear_rect(0, 0, canvas.width, canvas.height)
-    pen.scale(F64(canvas.width) / F64(cabin.width), F64(canvas.height) / F64(cabin.height))
-
-    // For someone who has asked for less motion, nothing moves between bursts.
+    pen.scale(canvas.width, canvas.height)
     is_calm = Window.matches_media("(prefers-reduced-motion: reduce)")
-    paint(pen, if is_calm { 0.0 } else { milliseconds / 1000.0 })
-    if not is_calm { effects.draw(pen) }
+    draw(pen, if is_calm { none } else { milliseconds / 1000.0 })
   }
 }
 

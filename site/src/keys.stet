@@ -1,17 +1,22 @@
 // The keyboard's shortcuts.
 import widgets/shortcuts { Command, Keys }
+import ./rules/drawing { Brush }
 import ./session
 import ./workshop
 
-pub type Action = run(vent: Int) | undo | restart | hint | cabins | sound | help
+pub type Action = run(vent: Int) | undo | restart | hint | choose(Brush) | undo_stroke | cabins | sound | help
 
-const vent_keys: List<Keys> = ["1", "2", "3", "4"]
+const digits: List<Keys> = ["1", "2", "3", "4", "5", "6", "7", "8", "9"]
 
 const game_shortcuts: List<Command<Action>> = [
   Command { id: :undo, label: "Undo", keys: "z" },
   Command { id: :restart, label: "Restart", keys: "r" },
   Command { id: :hint, label: "Hint", keys: "h" },
 ]
+
+const workshop_shortcuts = Brush.all.map(brush => {
+  Command { id: Action.choose(brush), label: brush.label, keys: digits[Int(brush)] }
+}) + [Command { id: Action.undo_stroke, label: "Undo", keys: "z" }]
 
 const other_shortcuts: List<Command<Action>> = [
   Command { id: :cabins, label: "Cabins", keys: "c" },
@@ -23,12 +28,12 @@ live vent_shortcuts = List.filled_by(session.scene.cabin.vents.size, vent => {
   Command {
     id: Action.run(vent),
     label: session.scene.cabin.vent_name(vent),
-    keys: vent_keys[vent],
+    keys: digits[vent],
   }
 })
 
 pub live shortcuts_now = if workshop.is_open {
-  other_shortcuts
+  workshop_shortcuts + other_shortcuts
 } else {
   @vent_shortcuts + game_shortcuts + other_shortcuts
 }

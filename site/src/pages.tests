@@ -96,3 +96,11 @@ pub fn verdict(tab: BrowserTab) -> Text {
   wait(400ms)
   tab.texts(css(".verdict")).join("")
 }
+
+// Clicks a square of the Workshop's grid. Rows and columns count from 1, as a player's do.
+pub fn paint_square(tab: BrowserTab, brush: Str, row: Int, column: Int) {
+  tab.click(brush)
+  point_at_square(tab, 13, F64(column - 1), F64(row - 1))
+  tab.pointer_down()
+  tab.pointer_up()
+}

@@ -1,10 +1,12 @@
 // The cabin that's being made, and what the player can do to it.
 import page
 import storage
+import extra/undo
 import ./checker
 import ./rules/draft { Draft, empty_hull }
-import ./rules/drawing { Drawing }
+import ./rules/drawing { Brush, Drawing }
 import ./rules/faults { faults_of }
+import ./rules/grid { Square }
 import ./rules/levels { Level }
 import ./rules/made { no_win, untitled }
 
@@ -14,9 +16,20 @@ const check_delay = 150ms
 // `level` is none if there's no win.
 data Answer { drawing: Drawing, level: Level? }
 
-pub var is_open = false
+type Step = stroke | typing | fresh_start
 
-live stored = storage.slot("draft", Draft {}, shows_notice: false)
+pub var is_open = false
+pub var brush = Brush.wall
+
+var history = undo.History<Draft>.new()
+pub live can_undo = @history.can_undo()
+
+// A stroke, or a spell of typing, is one step for Undo. This is the kind that's being added to.
+var open_step: Step? = none
+
+live stored =
+  storage.slot("draft", Draft {}, shows_notice: false, on.outside_change: forget_steps())
+
 pub live draft = @stored.value
 pub live is_draft_unsaved = @stored.has_failed
 
@@ -52,7 +65,7 @@ task check_drawing {
 }
 
 pub fn open() {
-  if @stored.found is none { start_empty() }
+  if @stored.found is none { keep(Draft { id: page.uuid(), text: empty_hull }) }
   @is_open = true
 }
 
@@ -60,8 +73,40 @@ pub fn close() { @is_open = false }
 
 pub fn start_empty() { start(untitled, empty_hull) }
 
-pub fn start(name: Str, text: Str) { keep(Draft { id: page.uuid(), name, text }) }
+pub fn start(name: Str, text: Str) {
+  begin_step()
+  change(Draft { id: page.uuid(), name, text }, :fresh_start)
+}
 
-pub fn type_text(text: Str) { keep(Draft { ..@draft, text }) }
+pub fn choose(chosen: Brush) { @brush = chosen }
+
+pub fn paint(from: Square, to: Square) {
+  var painted = copy @drawing
+  painted.paint(from, to, @brush)
+  if painted != @drawing { change(Draft { ..@draft, text: painted.text() }, :stroke) }
+}
+
+pub fn type_text(text: Str) { change(Draft { ..@draft, text }, :typing) }
+
+// The next change won't be undone along with the last.
+pub fn begin_step() { @open_step = none }
+
+fn change(changed: Draft, step: Step) {
+  if @open_step != step { @history.record(@draft) }
+  @open_step = step
+  keep(changed)
+}
+
+pub fn take_back() {
+  begin_step()
+  var earlier = copy @draft
+  if @history.undo(edit earlier) { keep(earlier) }
+}
+
+// Another tab has changed the draft, and Undo here mustn't erase that.
+fn forget_steps() {
+  begin_step()
+  @history.clear()
+}
 
 fn keep(changed: Draft) { @stored.set(changed) }

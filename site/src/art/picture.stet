@@ -14,10 +14,14 @@ import ./wind { draw_wind }
 
 // The cabin between bursts.
 pub fn draw_at_rest(pen: Pen, scene: Scene, seconds: F64) {
+  draw_unnumbered(pen, scene, seconds)
+  draw_vent_numbers(pen, scene)
+}
+
+pub fn draw_unnumbered(pen: Pen, scene: Scene, seconds: F64) {
   draw_floor(pen, scene.cabin)
   draw_fixtures(pen, scene, none, 0.0, seconds)
   draw_pieces(pen, scene, sprites(scene, scene, 0.0), seconds)
-  draw_vent_numbers(pen, scene)
 }
 
 // The cabin between bursts, marked with what a burst of `vent` would do.

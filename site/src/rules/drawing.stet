@@ -49,6 +49,33 @@ pub fn Drawing.put(edit self, square: Square, symbol: Char) {
   if symbol == ' ' { @symbols.swap_remove(square) } else { @symbols[square] = symbol }
 }
 
+// Paints each square of the grid that a pointer crosses on its way between two squares.
+pub fn Drawing.paint(edit self, from: Square, to: Square, brush: Brush) {
+  steps = max(max((to.x - from.x).abs(), (to.y - from.y).abs()), 1)
+  for step in 0..=steps {
+    square = Square {
+      x: part_way(from.x, to.x, step, steps),
+      y: part_way(from.y, to.y, step, steps),
+    }
+
+    if is_on_grid(square) { @put(square, brush.symbol) }
+  }
+}
+
+// To the nearest square.
+fn part_way(from: Int, to: Int, step: Int, steps: Int) -> Int {
+  from + (2 * (to - from) * step + steps).floor_div(2 * steps)
+}
+
+// The part that's on the grid, without any unknown symbols.
+pub fn Drawing.drawable(self) -> Drawing {
+  Drawing {
+    symbols: @symbols.filter(
+      (square, symbol) => is_on_grid(square) and Brush.of(symbol) is not none
+    ),
+  }
+}
+
 pub fn Drawing.width(self) -> Int {
   claim every square, _ in @symbols { square.x < result }
   claim result == 0 or any square, _ in @symbols { square.x == result - 1 }

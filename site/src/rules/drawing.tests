@@ -28,3 +28,10 @@ test "painting keeps what was mistyped, and a character of several bytes takes o
   drawing.put(Square { x: 3, y: 2 }, Brush.ring.symbol)
   expect drawing.text() == "é x\n\n   @"
 }
+
+test "a quick stroke leaves no gaps, and paints nothing off the grid" {
+  var drawing = Drawing {}
+  drawing.paint(Square { x: -3, y: 0 }, Square { x: 20, y: 0 }, :wall)
+  drawing.paint(Square { x: 6, y: 3 }, Square { x: 0, y: 1 }, :floor)
+  expect drawing.text() == "#############\n..\n  ...\n     .."
+}

@@ -1,0 +1,152 @@
+// The Workshop's canvas and its brushes, for a mouse, a finger or a keyboard.
+import browser
+import icons { Icon }
+import ./art/blueprint
+import ./art/picture
+import ./board { animate }
+import ./rules/drawing { Brush, is_on_grid, most_columns, most_rows }
+import ./rules/faults { leaks, unknown_squares }
+import ./rules/grid { Direction, Square }
+import ./rules/plan
+import ./rules/scene { Scene }
+import ./workshop
+
+// The pointer that's painting, and the square that it was last on.
+data Stroke { pointer: Int, last: Square }
+
+var stroke: Stroke? = none
+var cursor = Square { x: 1, y: 1 }
+var shows_cursor = false
+
+live scene = scene_of(workshop.drawing.drawable().text())
+live leaking = leaks(workshop.drawing).filter(is_on_grid)
+live unknown = unknown_squares(workshop.drawing).filter(is_on_grid)
+
+fn scene_of(drawing: Str) -> Scene {
+  Scene.of(plan.read(drawing)) else panic("a drawing has one piece to a square")
+}
+
+pub view Easel() {
+  under_cursor = Brush.of(workshop.drawing.at(@cursor))?.label else "Unknown"
+
+  <div class="stage">
+    <div
+      class="board easel"
+      role="application"
+      tabindex="0"
+      aria-label="The drawing. The arrow keys move, and Space paints."
+      style.--columns={most_columns}
+      style.--rows={most_rows}
+      on.pointerdown={press(event)}
+      on.pointermove={move(event)}
+      on.pointerup={lift(event)}
+      on.pointercancel={lift(event)}
+      on.pointerleave={@shows_cursor = false}
+      on.focus={if @stroke is none { @shows_cursor = true }}
+      on.blur={@shows_cursor = false}
+      on.keydown={handle_key(event)}
+    >
+      <canvas id="board" aria-hidden="true" on.mount={await keep_painting(element)}></canvas>
+      <span class="sr-only" aria-live="polite">"{@cursor.words()}: {under_cursor}"</span>
+    </div>
+  </div>
+}
+
+// It may be off the grid, since a stroke follows the pointer past the edge.
+fn square_under(event: PointerEvent) -> Square {
+  Square {
+    x: (event.x / event.width * F64(most_columns)).floor().to_int_clamped(-1000, 1000),
+    y: (event.y / event.height * F64(most_rows)).floor().to_int_clamped(-1000, 1000),
+  }
+}
+
+// The latest pointer to go down takes over, so two fingers never draw a line between them.
+fn press(event: PointerEvent) {
+  if event.button != 0 { return }
+  workshop.begin_step()
+  @stroke = Stroke { pointer: event.id, last: square_under(event) }
+  move(event)
+}
+
+fn move(event: PointerEvent) {
+  square = square_under(event)
+  @shows_cursor = is_on_grid(square) and not event.touch
+  if is_on_grid(square) { @cursor = square }
+  if @stroke is some(held) and held.pointer == event.id {
+    workshop.paint(held.last, square)
+    @stroke = Stroke { ..held, last: square }
+  }
+}
+
+fn lift(event: PointerEvent) {
+  if @stroke?.pointer == event.id { @stroke = none }
+}
+
+table way_for(key: Str) -> Direction? {
+  "ArrowUp"    => :up
+  "ArrowRight" => :right
+  "ArrowDown"  => :down
+  "ArrowLeft"  => :left
+  else         => none
+}
+
+fn handle_key(event: KeyEvent) {
+  if way_for(event.key) is some(way) {
+    if is_on_grid(@cursor.toward(way)) { @cursor = @cursor.toward(way) }
+  } else if event.key is " " | "Enter" {
+    workshop.begin_step()
+    workshop.paint(@cursor, @cursor)
+  } else {
+    return
+  }
+
+  @shows_cursor = true
+  event.prevent_default()
+}
+
+fn keep_painting(canvas: HTMLCanvasElement) {
+  await animate(canvas, (pen, seconds) => {
+    pen.scale(1.0 / F64(most_columns), 1.0 / F64(most_rows))
+    blueprint.draw_grid(pen)
+    picture.draw_at_rest(pen, @scene, seconds else 0.0)
+    for square in @scene.cabin.hatches { blueprint.draw_sill(pen, square) }
+    for square in @leaking { blueprint.draw_mistake(pen, square) }
+    for square in @unknown { blueprint.draw_unknown(pen, square) }
+    if @shows_cursor { blueprint.draw_cursor(pen, @cursor) }
+  })
+}
+
+pub view Brushes() {
+  <div class="brushes" role="group" aria-label="Brushes">
+    for brush in Brush.all {
+      <button
+        class="plain"
+        aria-label={brush.label}
+        aria-pressed={workshop.brush == brush}
+        on.click={workshop.choose(brush)}
+      >
+        <canvas
+          width="96"
+          height="96"
+          aria-hidden="true"
+          on.mount={illustrate(element, brush)}
+        ></canvas>
+        <span>{brush.label}</span>
+      </button>
+    }
+    <button class="plain" disabled={not workshop.can_undo} on.click={workshop.take_back()}>
+      <Icon name={icons.undo_2}/><span>"Undo"</span>
+    </button>
+  </div>
+}
+
+// A brush's picture is the middle of a drawing that's three squares each way.
+fn illustrate(canvas: HTMLCanvasElement, brush: Brush) {
+  pen = canvas.get_context("2d") else return
+  pen.scale(84, 84)
+  pen.translate(-0.93, -0.93)
+  if brush == :outside { blueprint.draw_outside(pen, Square { x: 1, y: 1 }) }
+  drawing: Text = if brush == :hatch { " #\n =\n #" } else { "\n {brush.symbol}" }
+  picture.draw_unnumbered(pen, scene_of(drawing), 0.0)
+  if brush == :hatch { blueprint.draw_sill(pen, Square { x: 1, y: 1 }) }
+}

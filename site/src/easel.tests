@@ -1,0 +1,110 @@
+import test_tabs { BrowserTab, css, wait }
+import ./pages {
+  color_on, corridor, drawn_rows, open_game, open_workshop, paint_square, paste_drawing,
+  point_at_square, verdict,
+}
+
+with test_tabs
+
+fn open_on(text: Str) -> BrowserTab {
+  tab = open_game()
+  open_workshop(tab)
+  paste_drawing(tab, text)
+  tab
+}
+
+fn row(tab: BrowserTab, number: Int) -> Text { tab.value("As text").lines()[number - 1] }
+
+test "each brush paints its own thing, in place of what was there, and the canvas shows it" {
+  tab = open_on("#############\n#ooooooooooo#\n#############")
+  for i, brush in [
+    "Wall", "Floor", "Hatch", "Fan", "Filter", "Crumb", "Droplet", "Ring", "Outside",
+  ] {
+    paint_square(tab, brush, 2, i + 2)
+  }
+
+  wait(400ms)
+  expect row(tab, 2) == "##.=VF*o@ oo#" and drawn_rows(tab, 13, 3) == [".....*o@.oo"]
+}
+
+test "a drag is one stroke for Undo, and one that changes nothing is none" {
+  tab = open_game()
+  open_workshop(tab)
+  paint_square(tab, "Wall", 1, 2)
+  expect tab.is_disabled("Undo")
+  paint_square(tab, "Crumb", 3, 3)
+  tab.click("Wall")
+  point_at_square(tab, 13, 1.0, 4.0)
+  tab.pointer_down()
+  for x in [2.0, 6.0] { point_at_square(tab, 13, x, 4.0) }
+  tab.pointer_up()
+  point_at_square(tab, 13, 9.0, 4.0)
+  expect row(tab, 5) == "#######.....#"
+  tab.click("Undo")
+  expect row(tab, 5) == "#...........#" and row(tab, 3) == "#.*.........#"
+  tab.click("Undo")
+  expect row(tab, 3) == "#...........#" and tab.is_disabled("Undo")
+}
+
+test "on a phone a finger paints down the grid without scrolling, and two don't join up" {
+  tab = open_game()
+  tab.resize(390, 600)
+  open_workshop(tab)
+  (board, side) = (css("#board"), tab.bounding_box(css("#board")).width / 13.0)
+  tab.finger_down(board, 3.5 * side, 7.5 * side)
+  tab.finger_move(board, 3.5 * side, 2.5 * side)
+  tab.finger_down(board, 9.5 * side, 2.5 * side, finger: 2)
+  tab.finger_up()
+  tab.finger_up(finger: 2)
+  expect row(tab, 3) == "#..#.....#..#" and row(tab, 7) == "#..#........#"
+}
+
+test "a cabin can be painted by the keys alone" {
+  tab = open_on("#######\n#.....#\n#######")
+  tab.focus(css(".easel"))
+  for key in ["5", "space", "right", "right", "6", "enter", "right", "7", "space", "z"] {
+    tab.press(key)
+  }
+
+  for key in ["right", "up", "up", "down", "8", "space"] { tab.press(key) }
+  expect tab.value("As text") == corridor and verdict(tab) == "Par 1"
+  expect tab.has_text(css(".easel"), "Row 2, column 6: Ring")
+}
+
+test "a digit or a z that's typed in the text is only text" {
+  tab = open_on("")
+  tab.type("As text", "2z")
+  expect tab.value("As text") == "2z" and tab.attribute("Wall", "aria-pressed") == "true"
+}
+
+test "Undo takes back a paste, and brings back a draft that a fresh start replaced" {
+  tab = open_on(corridor)
+  tab.paste("As text", "x")
+  tab.click("An empty hull")
+  tab.click("Undo")
+  expect tab.value("As text") == corridor + "x"
+  tab.click("Undo")
+  expect tab.value("As text") == corridor and verdict(tab) == "Par 1"
+}
+
+test "painting goes on during a check, and the answer is about the last stroke" {
+  tab = open_on(corridor)
+  wait(each(0ms, 155ms))
+  expect tab.is_visible("Checking…")
+  paint_square(tab, "Wall", 2, 3)
+  expect row(tab, 2) == "#F#*.@#" and verdict(tab) == "No win in 7 bursts or fewer"
+}
+
+test "a leak and an unknown symbol are marked in red" {
+  tab = open_on("##.####\n#F.*x@#\n#######")
+  wait(400ms)
+  expect [(2.5, 0.07), (4.5, 1.07), (2.5, 1.07)].map(((x, y)) => color_on(tab, 13, x, y).r > 240)
+    == [true, true, false]
+}
+
+test "two tabs share the draft, and Undo in one can't erase the other's stroke" {
+  (first, second) = (open_on(corridor), open_game())
+  open_workshop(second)
+  paint_square(second, "Droplet", 2, 3)
+  expect verdict(first) == "Par 1" and row(first, 2) == "#Fo*.@#" and first.is_disabled("Undo")
+}
