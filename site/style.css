@@ -101,6 +101,18 @@ h1 span {
   color: var(--soft);
 }
 
+.offers {
+  display: flex;
+  flex-wrap: wrap;
+  gap: 0.4rem;
+  margin-top: 0.6rem;
+}
+
+.offers button {
+  min-height: 2.25rem;
+  background: #15213f;
+}
+
 .caption {
   grid-area: caption;
   align-self: start;
@@ -729,6 +741,20 @@ svg.outline {
   width: 2.1rem;
   height: 2.1rem;
   padding: 0.35rem;
+}
+
+.actions {
+  grid-area: actions;
+  display: flex;
+  flex-wrap: wrap;
+  align-content: start;
+  gap: 0.5rem;
+}
+
+.actions button {
+  flex: 1 1 auto;
+  min-height: 2.75rem;
+  padding-inline: 0.5rem;
 }
 
 .verdict {

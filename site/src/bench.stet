@@ -16,6 +16,7 @@ pub view Bench() {
     <Easel/>
     <Verdict/>
     <Brushes/>
+    <Actions/>
     <div class="papers">
       <AsText/>
       <Starts/>
@@ -37,6 +38,16 @@ view Verdict() {
   >
     <span>{workshop.verdict}</span>
   </p>
+}
+
+view Actions() {
+  has_no_par = workshop.level is none
+
+  <div class="actions">
+    <button class="primary" disabled={has_no_par} on.click={workshop.play()}>
+      <Icon name={icons.play}/>"Play"
+    </button>
+  </div>
 }
 
 view AsText() {

@@ -26,7 +26,7 @@ pub view Cabins(on.close) {
             aria-current={session.position == i}
             autofocus={session.position == i}
             on.click={
-              session.open(level)
+              session.open(level, :listed)
               workshop.close()
               on.close()
             }

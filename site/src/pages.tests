@@ -104,3 +104,6 @@ pub fn paint_square(tab: BrowserTab, brush: Str, row: Int, column: Int) {
   tab.pointer_down()
   tab.pointer_up()
 }
+
+// The small line above the cabin's name, and the name.
+pub fn heading(tab: BrowserTab) -> List<Text> { tab.texts(css(".briefing small, .briefing h2")) }

@@ -4,6 +4,7 @@ import ./aim
 import ./rules/game { food_left, is_ring_lost }
 import ./rules/levels { levels }
 import ./session
+import ./workshop
 
 pub view Briefing() {
   <section class="briefing">
@@ -13,7 +14,19 @@ pub view Briefing() {
     </small>
     <h2>{session.level.name}</h2>
     <p>{session.level.lesson}</p>
+    <Offers/>
   </section>
+}
+
+// What can be done with the cabin itself. These aren't among the tools, which a result may cover.
+view Offers() {
+  <div class="offers">
+    if session.origin == :made {
+      <button class="small" on.click={workshop.open()}>
+        <Icon name={icons.hammer}/>"Workshop"
+      </button>
+    }
+  </div>
 }
 
 pub view Gauges() {

@@ -4,6 +4,7 @@ import ./rules/game { food_left }
 import ./rules/levels { levels }
 import ./rules/progress { most_stars, stars_for }
 import ./session
+import ./workshop
 
 pub view Result(on.choose_cabin) {
   leftovers = food_left(session.scene).with_noun("piece", "pieces")
@@ -34,18 +35,20 @@ view Victory(on.choose_cabin) {
         if is_last { "You may kiss the astronaut" } else { "Spotless!" }
       </h2>
       <p>
-        "Clean in {bursts} bursts. "
+        "Clean in {bursts.with_noun("burst", "bursts")}. "
         if bursts == par { "It can't be done in fewer." } else { "It can be done in {par}." }
       </p>
     </div>
     <footer>
       <button on.click={session.restart()}>"Play again"</button>
       if next is some(level) {
-        <button class="primary" autofocus on.click={session.open(level)}>
+        <button class="primary" autofocus on.click={session.open(level, :listed)}>
           "Next cabin" <Icon name={icons.arrow_right}/>
         </button>
       } else if is_last {
         <button class="primary" autofocus on.click={on.choose_cabin()}>"See your stars"</button>
+      } else if session.origin == :made {
+        <button class="primary" autofocus on.click={workshop.open()}>"Back to the Workshop"</button>
       } else {
         <button class="primary" autofocus on.click={session.open_surprise()}>
           if session.is_spilling { "Spilling…" } else { "Spill another" }

@@ -20,10 +20,14 @@ const searches_per_pause = 16
 // The game takes a burst at once, and the page then shows it a step at a time.
 pub data Playback { vent: Int, before: Scene, after: Scene, began: MonotonicTime }
 
+// Where the level in play came from. Only the fifteen are `listed`.
+pub type Origin = listed | spilled | made
+
 live saved = storage.slot("progress", Progress {})
 pub live progress = @saved.value
 
 pub var level = levels[@saved.value.first_unwon() else 0]
+pub var origin = Origin.listed
 pub var game = @level.new_game()
 pub var playback: Playback? = none
 
@@ -31,8 +35,8 @@ pub var playback: Playback? = none
 pub var notice = ""
 pub var hint: Hint? = none
 
-// Where the level is in the list of them, which a surprise spill isn't in.
-pub live position = levels.find(@level)
+// Where the level is among the fifteen, if it's one of them.
+pub live position = if @origin == :listed { levels.find(@level) } else { none }
 
 // What's on the screen, which is behind the game during a playback.
 pub live scene = if @playback is some(step) { step.before } else { @game.scene() }
@@ -104,8 +108,9 @@ action play_back(start: Scene, vent: Int) {
   if @game.outcome() == :won { effects.show(celebration(@game.scene())) }
 }
 
-pub fn open(chosen: Level) {
+pub fn open(chosen: Level, from: Origin) {
   aim.clear()
+  @origin = from
   @level = chosen
   @game = chosen.new_game()
   start_turn()
@@ -125,7 +130,7 @@ action spill() {
   loop {
     for _ in 0..searches_per_pause {
       found = search.advance() else continue
-      open(found)
+      open(found, :spilled)
       return
     }
 

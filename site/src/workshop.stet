@@ -9,6 +9,7 @@ import ./rules/faults { faults_of }
 import ./rules/grid { Square }
 import ./rules/levels { Level }
 import ./rules/made { no_win, untitled }
+import ./session
 
 // A check begins only after this pause, so that a stroke doesn't start one for each of its squares.
 const check_delay = 150ms
@@ -70,6 +71,11 @@ pub fn open() {
 }
 
 pub fn close() { @is_open = false }
+
+pub fn play() {
+  session.open(@level else return, :made)
+  close()
+}
 
 pub fn start_empty() { start(untitled, empty_hull) }
 

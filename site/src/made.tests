@@ -1,0 +1,96 @@
+import test_tabs { BrowserTab, css, wait }
+import ./pages {
+  caption, color_on, corridor, drawn_rows, gauges, heading, open_cabin, open_game, open_workshop,
+  paint_square, paste_drawing, run_vents, verdict,
+}
+
+with test_tabs
+
+fn play(tab: BrowserTab, text: Str, par: Str) {
+  paste_drawing(tab, text)
+  expect verdict(tab) == par
+  tab.click("Play")
+
+  // The pointer moves away, so that no forecast is shown.
+  tab.hover(css("h1"))
+}
+
+test "a made cabin is won for three stars, which aren't kept, and leads back to the Workshop" {
+  tab = open_game()
+  open_workshop(tab)
+  play(tab, corridor, "Par 1")
+  expect gauges(tab) == ["3", "1", "Safe"]
+  tab.hover("Filter 1")
+  expect caption(tab) == "Filter 1 would move 2 pieces and filter 1."
+  run_vents(tab, ["Filter 1"])
+  expect tab.texts(css(".result p")) == ["Clean in 1 burst. It can't be done in fewer."]
+  expect tab.count(css(".result .earned")) == 3 and tab.stored_keys(:local) == ["draft"]
+  tab.click("Back to the Workshop")
+  expect tab.is_visible("Par 1") and tab.value("As text") == corridor
+}
+
+test "nothing can be done with a drawing until its par is shown" {
+  tab = open_game()
+  open_workshop(tab)
+  buttons: List<Text> = ["Play"]
+  for (text, is_off) in [(corridor, false), ("#######\n#F.*@.#\n#######", true), ("#F*@#", true)] {
+    paste_drawing(tab, text)
+    expect buttons.all(button => tab.is_disabled(button))
+    wait(400ms)
+    expect buttons.all(button => tab.is_disabled(button) == is_off)
+  }
+}
+
+test "the cork can be changed and played, and is itself left as it was" {
+  tab = open_game()
+  open_cabin(tab, "6. The cork")
+  for key in ["1", "1", "2", "4"] { tab.press(key) }
+  open_workshop(tab)
+  tab.click(css(".starts button", showing: "The cork"))
+  paint_square(tab, "Floor", 4, 5)
+  expect verdict(tab) == "Par 3"
+  tab.click("Play")
+  expect gauges(tab)[0] == "5"
+  run_vents(tab, ["Fan 3", "Fan 2", "Filter 4"])
+  expect tab.count(css(".result .earned")) == 3
+  tab.click("Workshop")
+  tab.click("Undo")
+  expect verdict(tab) == "Par 4"
+  paint_square(tab, "Wall", 4, 6)
+  expect verdict(tab) == "No win in 7 bursts or fewer"
+  open_cabin(tab, "6. The cork")
+  expect heading(tab) == ["Cabin 6 of 15 · Par 4", "The cork"]
+  expect tab.stored(:local, "progress") == `{"best":{"The cork":4}}`
+}
+
+const winding = """
+  #############
+  #F..........#
+  ###########.#
+  #*..........#
+  #.###########
+  #.@.........#
+  #############
+  """
+
+test "seven bursts are the most, and a hint finds them" {
+  tab = open_game()
+  open_workshop(tab)
+  paste_drawing(tab, winding)
+  expect verdict(tab) == "No win in 7 bursts or fewer"
+  play(tab, winding.replace("*.", ".*"), "Par 7")
+  tab.click("Hint")
+  expect gauges(tab)[0] == "9" and caption(tab) == "Try Filter 1. You can win in 7 more bursts."
+}
+
+test "a crumb and a droplet that touch start as one clump, and margins aren't played" {
+  tab = open_game()
+  open_workshop(tab)
+  play(tab, "\n  ########\n  #F*o..@#\n  ########", "Par 1")
+  wait(400ms)
+  expect drawn_rows(tab, 8, 3) == [".*o..@"]
+  bond = color_on(tab, 8, 3.0, 1.3)
+  expect bond.r > 2 * bond.g and bond.r > bond.b
+  run_vents(tab, ["Filter 1"])
+  expect tab.texts(css(".vent small")) == ["2 caught"]
+}
