@@ -1,0 +1,87 @@
+// The player's own cabins, which are saved in the browser apart from the progress in the fifteen.
+import json { Json }
+import unicode
+import ./levels { Level }
+import ./progress { stars_for }
+
+pub const most_cabins = 30
+
+pub type Name = Text where 1 <= it.char_count() <= 30
+pub const name_rule = "A name has 1 to 30 characters."
+
+// Spaces at either end aren't part of a name.
+pub fn name_from(typed: Str) -> Name? { Name.of(unicode.trim(typed)) }
+
+// `best` is the fewest bursts that it has been won in.
+pub data SavedCabin { name: Name, drawing: Text, par: Size, best: Int? = none }
+SavedCabin is Json
+
+pub fn SavedCabin.stars(self) -> Int { @best.map(bursts => stars_for(bursts, @par)) else 0 }
+
+pub data ShelfFull {}
+
+// A cabin is known by an id, since names needn't be unique. The oldest is first.
+pub type Shelf { pub readonly cabins: Map<Text, SavedCabin> = Map() }
+  claim @cabins.size <= 30
+
+Shelf is Json
+
+pub fn Shelf.new() -> Shelf { Shelf {} }
+
+spec fn spares_others(before: Shelf, after: Shelf, id: Str) -> Bool {
+  every other: Text {
+    other == id or after.cabins.get(other) == before.cabins.get(other)
+  }
+}
+
+// Adds a cabin, or replaces the one that has this id.
+pub fn Shelf.save(edit self, id: Str, name: Name, level: Level) {
+  claim fails == (old @cabins.size == 30 and not (old @cabins).has(id))
+  claim if fails { identical(self, old self) }
+  claim spares_others(old self, self, id)
+  claim if succeeds {
+    @cabins.get(id) is some(now)
+      and (now.name, now.drawing, now.par) == (name, level.drawing, level.par)
+      and now.best == match (old @cabins).get(id) {
+        some(was) => if was.drawing == level.drawing { was.best } else { none }
+        none => none
+      }
+  }
+
+  if @cabins.size == most_cabins and not @cabins.has(id) { fail ShelfFull {} }
+  best = @find(id, level)?.best
+  @cabins[id] = SavedCabin { name, drawing: level.drawing, par: level.par, best }
+}
+
+// The cabin that has this id, so long as it still has this level's squares.
+pub fn Shelf.find(self, id: Str, level: Level) -> SavedCabin? {
+  cabin = try @cabins.get(id)
+  if cabin.drawing == level.drawing { cabin } else { none }
+}
+
+pub fn Shelf.rename(edit self, id: Str, name: Name) {
+  claim spares_others(old self, self, id)
+  claim @cabins.get(id) == (old @cabins).get(id).map(was => SavedCabin { ..was, name })
+
+  if edit @cabins.get(id) is some(cabin) { cabin.name = name }
+}
+
+pub fn Shelf.delete(edit self, id: Str) {
+  claim spares_others(old self, self, id) and not @cabins.has(id)
+
+  @cabins.retain((other, _) => other != id)
+}
+
+// A game can outlast its cabin, which may be edited or deleted meanwhile. Its win then earns
+// nothing.
+pub fn Shelf.record(edit self, id: Str, level: Level, bursts: Int) {
+  claim spares_others(old self, self, id)
+  claim @cabins.get(id) == (old @cabins).get(id).map(was => {
+    if was.drawing != level.drawing { return was }
+    SavedCabin { ..was, best: min(bursts, was.best else bursts) }
+  })
+
+  if edit @cabins.get(id) is some(cabin) and cabin.drawing == level.drawing {
+    cabin.best = min(bursts, cabin.best else bursts)
+  }
+}
