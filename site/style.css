@@ -94,6 +94,7 @@ h1 span {
   font-size: 1.9rem;
   font-weight: 800;
   line-height: 1.1;
+  overflow-wrap: anywhere;
 }
 
 .briefing p {
@@ -417,7 +418,8 @@ dialog > header h2 {
   font-weight: 700;
 }
 
-.cabins ol {
+.cabins ol,
+.cabins ul {
   display: grid;
   grid-template-columns: repeat(auto-fill, minmax(9rem, 1fr));
   gap: 0.6rem;
@@ -474,6 +476,55 @@ dialog > header h2 {
 
 .cabins .stars {
   font-size: 1rem;
+}
+
+.mine {
+  outline: none;
+}
+
+.mine h3 {
+  margin: 0.5rem 0 0.6rem;
+  font-size: 1.15rem;
+  font-weight: 800;
+}
+
+.mine h3 small,
+.mine > p:not(.alert) {
+  color: var(--soft);
+  font-size: 0.85rem;
+  font-weight: 400;
+}
+
+.mine li span {
+  overflow-wrap: anywhere;
+}
+
+.score {
+  display: flex;
+  align-items: center;
+  gap: 0.5rem;
+}
+
+.score small {
+  color: var(--gold);
+  font-weight: 700;
+}
+
+/* Most checks are over before this shows. */
+
+.opening,
+.opening::backdrop {
+  animation: appear 0.2s 0.3s backwards;
+}
+
+.opening p {
+  display: flex;
+  align-items: center;
+  gap: 0.75rem;
+}
+
+@keyframes appear {
+  from { opacity: 0; }
 }
 
 svg.outline {
@@ -749,6 +800,30 @@ svg.outline {
   flex-wrap: wrap;
   align-content: start;
   gap: 0.5rem;
+  align-self: start;
+  padding: 0.6rem;
+  border: 1px solid var(--line);
+  border-radius: 1rem;
+  background: var(--glass);
+}
+
+.actions label {
+  display: flex;
+  align-items: center;
+  gap: 0.6rem;
+  width: 100%;
+}
+
+.actions input {
+  flex: 1;
+  min-width: 0;
+}
+
+.actions p {
+  width: 100%;
+  margin: 0;
+  font-size: 0.85rem;
+  overflow-wrap: anywhere;
 }
 
 .actions button {

@@ -1,18 +1,21 @@
 // Crumbs in Orbit: a puzzle about clearing breakfast out of a weightless cabin.
 import icons { Icon }
+import widgets/toasts { ToastList }
 import ./aim
 import ./bench { Bench }
 import ./board { Board, Sky }
 import ./cabins { Cabins }
 import ./help { Help }
 import ./keys
+import ./my_cabins
+import ./opening { Opening }
 import ./panel { Briefing, Gauges, Tools, Vents }
 import ./result { Result }
 import ./session
 import ./sound
 import ./workshop
 
-claim never uses Storage.set except [session.record_win, sound.toggle, workshop.keep]
+claim never uses Storage.set except [session.record_win, sound.toggle, workshop.keep, my_cabins.save, my_cabins.record_win]
 
 type Popup = cabins | help
 
@@ -41,6 +44,8 @@ view Page() {
     if workshop.is_open { <Bench/> } else { <Play/> }
     if @popup == :cabins { <Cabins on.close={@popup = none}/> }
     if @popup == :help { <Help on.close={@popup = none}/> }
+    <Opening/>
+    <ToastList/>
   </div>
 }
 

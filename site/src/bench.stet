@@ -2,6 +2,7 @@
 import icons { Icon }
 import ./easel { Brushes, Easel }
 import ./rules/drawing { Brush, most_rows }
+import ./rules/shelf { name_rule }
 import ./session
 import ./workshop
 
@@ -47,6 +48,24 @@ view Actions() {
     <button class="primary" disabled={has_no_par} on.click={workshop.play()}>
       <Icon name={icons.play}/>"Play"
     </button>
+    if workshop.original is none {
+      <button disabled={has_no_par} on.click={workshop.save()}><Icon name={icons.save}/>"Save"</button>
+    }
+    <label>
+      <span>"Name"</span>
+      <input
+        autocomplete="off"
+        aria-invalid={workshop.name is none}
+        value={workshop.draft.name}
+        on.input={workshop.type_name(value)}
+      />
+    </label>
+    if workshop.name is none { <p class="danger">{name_rule}</p> }
+    if workshop.original is some(original) {
+      <p>"You're editing “{original.name}” from My cabins."</p>
+      <button disabled={has_no_par} on.click={workshop.save()}><Icon name={icons.save}/>"Save changes"</button>
+      <button disabled={has_no_par} on.click={workshop.save_as_new()}>"Save as new"</button>
+    }
   </div>
 }
 
@@ -79,8 +98,8 @@ view Starts() {
   <div class="starts" role="group" aria-labelledby="starts-title">
     <span id="starts-title">"Start again from"</span>
     <button on.click={workshop.start_empty()}>"An empty hull"</button>
-    <button on.click={workshop.start(session.level.name, session.level.drawing)}>
-      "The cabin in play" <small>{session.level.name}</small>
+    <button on.click={workshop.start(session.name, session.level.drawing)}>
+      "The cabin in play" <small>{session.name}</small>
     </button>
   </div>
 }

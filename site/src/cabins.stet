@@ -2,8 +2,10 @@
 import icons { Icon }
 import widgets/dialog { Dialog }
 import ./result { Stars }
-import ./rules/levels { Level, levels }
+import ./rules/levels { levels }
 import ./rules/progress { most_stars }
+import ./rules/scene { Scene }
+import ./saved_list { SavedList }
 import ./session
 import ./workshop
 
@@ -31,7 +33,7 @@ pub view Cabins(on.close) {
               on.close()
             }
           >
-            <Outline level={level}/>
+            <Outline scene={level.start()}/>
             <span>"{i + 1}. {level.name}"</span>
             <Stars count={progress.stars(level)}/>
           </button>
@@ -59,16 +61,15 @@ pub view Cabins(on.close) {
         <Icon name={icons.hammer}/>"Workshop" <small>"Make your own cabin"</small>
       </button>
     </div>
+    <SavedList on.close={on.close()}/>
   </Dialog>
 }
 
 // A small map, by which to recognize a cabin.
-view Outline(level: Level) {
-  start = level.start()
-
-  <svg class="outline" viewBox="0 0 {start.cabin.width} {start.cabin.height}" aria-hidden="true">
-    <path d={start.cabin.walls.map(wall => "M{wall.x} {wall.y}h1v1h-1z").join("")}/>
-    for i, piece in start.pieces key i {
+pub view Outline(scene: Scene) {
+  <svg class="outline" viewBox="0 0 {scene.cabin.width} {scene.cabin.height}" aria-hidden="true">
+    <path d={scene.cabin.walls.map(wall => "M{wall.x} {wall.y}h1v1h-1z").join("")}/>
+    for i, piece in scene.pieces key i {
       <circle class={piece.kind.name} cx="{piece.square.x}.5" cy="{piece.square.y}.5" r="0.42"/>
     }
   </svg>

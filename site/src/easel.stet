@@ -4,11 +4,9 @@ import icons { Icon }
 import ./art/blueprint
 import ./art/picture
 import ./board { animate }
-import ./rules/drawing { Brush, is_on_grid, most_columns, most_rows }
+import ./rules/drawing { Brush, Drawing, is_on_grid, most_columns, most_rows }
 import ./rules/faults { leaks, unknown_squares }
 import ./rules/grid { Direction, Square }
-import ./rules/plan
-import ./rules/scene { Scene }
 import ./workshop
 
 // The pointer that's painting, and the square that it was last on.
@@ -18,13 +16,9 @@ var stroke: Stroke? = none
 var cursor = Square { x: 1, y: 1 }
 var shows_cursor = false
 
-live scene = scene_of(workshop.drawing.drawable().text())
+live scene = workshop.drawing.scene()
 live leaking = leaks(workshop.drawing).filter(is_on_grid)
 live unknown = unknown_squares(workshop.drawing).filter(is_on_grid)
-
-fn scene_of(drawing: Str) -> Scene {
-  Scene.of(plan.read(drawing)) else panic("a drawing has one piece to a square")
-}
 
 pub view Easel() {
   under_cursor = Brush.of(workshop.drawing.at(@cursor))?.label else "Unknown"
@@ -147,6 +141,6 @@ fn illustrate(canvas: HTMLCanvasElement, brush: Brush) {
   pen.translate(-0.93, -0.93)
   if brush == :outside { blueprint.draw_outside(pen, Square { x: 1, y: 1 }) }
   drawing: Text = if brush == :hatch { " #\n =\n #" } else { "\n {brush.symbol}" }
-  picture.draw_unnumbered(pen, scene_of(drawing), 0.0)
+  picture.draw_unnumbered(pen, Drawing.of(drawing).scene(), 0.0)
   if brush == :hatch { blueprint.draw_sill(pen, Square { x: 1, y: 1 }) }
 }

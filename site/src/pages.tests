@@ -107,3 +107,33 @@ pub fn paint_square(tab: BrowserTab, brush: Str, row: Int, column: Int) {
 
 // The small line above the cabin's name, and the name.
 pub fn heading(tab: BrowserTab) -> List<Text> { tab.texts(css(".briefing small, .briefing h2")) }
+
+// Makes a cabin in the Workshop, and stays there.
+pub fn save_new(tab: BrowserTab, name: Str, text: Str) {
+  open_workshop(tab)
+  tab.click("An empty hull")
+  tab.type("Name", name)
+  paste_drawing(tab, text)
+  wait(400ms)
+  tab.click("Save")
+}
+
+// Each of My cabins, as in "Tea Par 1, 3 stars".
+pub fn saved_cabins(tab: BrowserTab) -> List<Text> {
+  tab.click("Cabins")
+  tiles = tab.texts(css(".mine li > button"))
+  described = List.filled_by(tiles.size, i => {
+    "{tiles[i]}, {tab.count(css(".mine li:nth-child({i + 1}) .earned"))} stars"
+  })
+  tab.click("Close")
+  described
+}
+
+// `number` counts from 1.
+pub fn play_saved(tab: BrowserTab, number: Int) {
+  tab.click("Cabins")
+  tab.click(css(".mine li:nth-child({number}) > button"))
+  wait(400ms)
+}
+
+pub fn has_toast(tab: BrowserTab, words: Str) -> Bool { tab.count(css(".toast"), showing: words) > 0 }

@@ -1,6 +1,7 @@
 // The gauges and the buttons beside the cabin.
 import icons { Icon }
 import ./aim
+import ./my_cabins
 import ./rules/game { food_left, is_ring_lost }
 import ./rules/levels { levels }
 import ./session
@@ -12,7 +13,7 @@ pub view Briefing() {
       if session.position is some(position) { "Cabin {position + 1} of {levels.size} · " }
       "Par {session.level.par}"
     </small>
-    <h2>{session.level.name}</h2>
+    <h2>{session.name}</h2>
     <p>{session.level.lesson}</p>
     <Offers/>
   </section>
@@ -20,7 +21,14 @@ pub view Briefing() {
 
 // What can be done with the cabin itself. These aren't among the tools, which a result may cover.
 view Offers() {
+  is_safe = session.saved_cabin is not none and not my_cabins.is_unsaved
+
   <div class="offers">
+    if session.origin == :spilled {
+      <button class="small" disabled={is_safe} on.click={session.save()}>
+        <Icon name={icons.save}/>if is_safe { "Saved" } else { "Save" }
+      </button>
+    }
     if session.origin == :made {
       <button class="small" on.click={workshop.open()}>
         <Icon name={icons.hammer}/>"Workshop"

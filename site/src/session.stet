@@ -1,7 +1,9 @@
 // The level that's being played, and what the player can do to it.
+import page
 import storage
 import ./aim
 import ./effects
+import ./my_cabins
 import ./rules/events { celebration, events_between }
 import ./rules/game { Game, Outcome }
 import ./rules/hint { Hint, HintSearch }
@@ -9,6 +11,7 @@ import ./rules/levels { Level, levels }
 import ./rules/progress { Progress }
 import ./rules/report
 import ./rules/scene { Scene, steps_per_burst }
+import ./rules/shelf { SavedCabin, name_from }
 import ./rules/spill { SpillSearch }
 import ./sound
 
@@ -37,6 +40,13 @@ pub var hint: Hint? = none
 
 // Where the level is among the fifteen, if it's one of them.
 pub live position = if @origin == :listed { levels.find(@level) } else { none }
+
+// Which of My cabins the level is. It may not be saved yet, or may since have been edited or deleted.
+pub var saved_id: Text? = none
+pub live saved_cabin: SavedCabin? = if @saved_id is some(id) { my_cabins.shelf.find(id, @level) } else { none }
+
+// A saved cabin can be renamed while it's in play.
+pub live name: Text = @saved_cabin?.name else @level.name
 
 // What's on the screen, which is behind the game during a playback.
 pub live scene = if @playback is some(step) { step.before } else { @game.scene() }
@@ -74,6 +84,7 @@ pub fn run(vent: Int) {
   }
 
   if @game.outcome() == :won and @position is not none { record_win(@level.name, @game) }
+  record_any_own_win()
 
   start_turn()
   play_back(before, vent)
@@ -84,6 +95,21 @@ fn record_win(name: Text, game: Game) {
 
   bursts = game.bursts_used()
   @saved.change(it => it.record(name, bursts))
+}
+
+fn record_any_own_win() {
+  if @game.outcome() == :won and @saved_cabin is not none and @saved_id is some(id) {
+    my_cabins.record_win(copy id, copy @level, @game)
+  }
+}
+
+// Puts the level in My cabins, with its stars if it has just been won.
+pub fn save() {
+  id = if @saved_cabin is not none and @saved_id is some(known) { copy known } else { page.uuid() }
+  if my_cabins.save(id, name_from(@name) else panic("a level in play has a proper name"), copy @level) {
+    @saved_id = id
+    record_any_own_win()
+  }
 }
 
 action play_back(start: Scene, vent: Int) {
@@ -108,9 +134,10 @@ action play_back(start: Scene, vent: Int) {
   if @game.outcome() == :won { effects.show(celebration(@game.scene())) }
 }
 
-pub fn open(chosen: Level, from: Origin) {
+pub fn open(chosen: Level, from: Origin, id: Text? = none) {
   aim.clear()
   @origin = from
+  @saved_id = id
   @level = chosen
   @game = chosen.new_game()
   start_turn()

@@ -1,14 +1,17 @@
 // The cabin that's being made, and what the player can do to it.
 import page
 import storage
+import widgets/toasts
 import extra/undo
 import ./checker
+import ./my_cabins
 import ./rules/draft { Draft, empty_hull }
 import ./rules/drawing { Brush, Drawing }
 import ./rules/faults { faults_of }
 import ./rules/grid { Square }
 import ./rules/levels { Level }
 import ./rules/made { no_win, untitled }
+import ./rules/shelf { Name, SavedCabin, name_from, name_rule }
 import ./session
 
 // A check begins only after this pause, so that a stroke doesn't start one for each of its squares.
@@ -19,10 +22,13 @@ data Answer { drawing: Drawing, level: Level? }
 
 type Step = stroke | typing | fresh_start
 
+// What Undo goes back to. Taking back a stroke leaves the name alone, and which cabin this is.
+type Earlier = text(Text) | draft(Draft)
+
 pub var is_open = false
 pub var brush = Brush.wall
 
-var history = undo.History<Draft>.new()
+var history = undo.History<Earlier>.new()
 pub live can_undo = @history.can_undo()
 
 // A stroke, or a spell of typing, is one step for Undo. This is the kind that's being added to.
@@ -34,6 +40,10 @@ live stored =
 pub live draft = @stored.value
 pub live is_draft_unsaved = @stored.has_failed
 
+// The saved cabin that the draft is an edit of.
+pub live original: SavedCabin? = my_cabins.shelf.cabins.get(@draft.id)
+
+pub live name: Name? = name_from(@draft.name)
 pub live drawing = Drawing.of(@draft.text)
 pub live faults = faults_of(@drawing)
 
@@ -43,7 +53,7 @@ var latest_answer: Answer? = none
 live answer: Answer? = if @latest_answer?.drawing == @drawing { @latest_answer } else { none }
 
 // The draft as a level, while its par is shown.
-pub live level: Level? = @answer?.level
+pub live level: Level? = @answer?.level.map(it => Level { ..it, name: @name else untitled })
 
 pub live verdict: Text = if not @faults.is_empty() {
   @faults.map(fault => fault.words()).join(" ")
@@ -73,9 +83,22 @@ pub fn open() {
 pub fn close() { @is_open = false }
 
 pub fn play() {
-  session.open(@level else return, :made)
+  session.open(@level else return, :made, id: @draft.id)
   close()
 }
+
+// This replaces the original, if there is one.
+pub fn save() { save_as(copy @draft.id) }
+
+pub fn save_as_new() { save_as(page.uuid()) }
+
+fn save_as(id: Text) {
+  playable = copy @level else return
+  proper_name = copy @name else return toasts.show(name_rule, kind: :error)
+  if my_cabins.save(id, proper_name, playable) { keep(Draft { ..@draft, id }) }
+}
+
+pub fn type_name(name: Text) { keep(Draft { ..@draft, name }) }
 
 pub fn start_empty() { start(untitled, empty_hull) }
 
@@ -98,15 +121,19 @@ pub fn type_text(text: Str) { change(Draft { ..@draft, text }, :typing) }
 pub fn begin_step() { @open_step = none }
 
 fn change(changed: Draft, step: Step) {
-  if @open_step != step { @history.record(@draft) }
+  if @open_step != step { @history.record(if step == :fresh_start { :draft(@draft) } else { :text(@draft.text) }) }
   @open_step = step
   keep(changed)
 }
 
 pub fn take_back() {
   begin_step()
-  var earlier = copy @draft
-  if @history.undo(edit earlier) { keep(earlier) }
+  var earlier = Earlier.draft(@draft)
+  if not @history.undo(edit earlier) { return }
+  match earlier {
+    :text(text) => keep(Draft { ..@draft, text })
+    :draft(whole) => keep(whole)
+  }
 }
 
 // Another tab has changed the draft, and Undo here mustn't erase that.

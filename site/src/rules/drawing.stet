@@ -1,5 +1,7 @@
 // A cabin as it's being made. Unlike a plan, it holds whatever has been typed, right or wrong.
 import ./grid { Square }
+import ./plan
+import ./scene { Scene }
 
 pub const most_columns = 13
 pub const most_rows = 9
@@ -67,13 +69,10 @@ fn part_way(from: Int, to: Int, step: Int, steps: Int) -> Int {
   from + (2 * (to - from) * step + steps).floor_div(2 * steps)
 }
 
-// The part that's on the grid, without any unknown symbols.
-pub fn Drawing.drawable(self) -> Drawing {
-  Drawing {
-    symbols: @symbols.filter(
-      (square, symbol) => is_on_grid(square) and Brush.of(symbol) is not none
-    ),
-  }
+// What there is to show, which leaves out any unknown symbols and whatever is off the grid.
+pub fn Drawing.scene(self) -> Scene {
+  symbols = @symbols.filter((square, symbol) => is_on_grid(square) and Brush.of(symbol) is not none)
+  Scene.of(plan.read(Drawing { symbols }.text())) else panic("a drawing has one piece to a square")
 }
 
 pub fn Drawing.width(self) -> Int {

@@ -24,7 +24,7 @@ pub data ShelfFull {}
 pub type Shelf { pub readonly cabins: Map<Text, SavedCabin> = Map() }
   claim @cabins.size <= 30
 
-Shelf is Json
+pub Shelf is Json
 
 pub fn Shelf.new() -> Shelf { Shelf {} }
 
