@@ -432,7 +432,7 @@ dialog > header h2 {
   margin: 0;
 }
 
-.cabins li button {
+.cabins li > button {
   display: grid;
   grid-template-rows: auto 1fr auto;
   place-items: center;
@@ -446,11 +446,11 @@ dialog > header h2 {
   text-align: center;
 }
 
-.cabins li button:hover {
+.cabins li > button:hover {
   background: #22355a;
 }
 
-.cabins li button[aria-current="true"] {
+.cabins li > button[aria-current="true"] {
   border-color: var(--gold);
 }
 
@@ -495,6 +495,38 @@ dialog > header h2 {
   font-weight: 400;
 }
 
+.mine li {
+  grid-template: 1fr auto / minmax(0, 1fr);
+  border-radius: 0.9rem;
+  background: #111b36;
+}
+
+.cabins .mine ul {
+  grid-template-columns: repeat(auto-fill, minmax(9.5rem, 1fr));
+}
+
+.upkeep {
+  display: flex;
+}
+
+.upkeep button {
+  flex: 1 1 auto;
+  flex-direction: column;
+  gap: 0.1rem;
+  height: auto;
+  min-height: 2.9rem;
+  padding: 0;
+  color: var(--soft);
+  font-size: 0.7rem;
+}
+
+.upkeep svg {
+  width: 1rem;
+  height: 1rem;
+}
+
+.confirm,
+.toast,
 .mine li span {
   overflow-wrap: anywhere;
 }

@@ -1,5 +1,6 @@
 // Crumbs in Orbit: a puzzle about clearing breakfast out of a weightless cabin.
 import icons { Icon }
+import widgets/dialog { ConfirmDialog }
 import widgets/toasts { ToastList }
 import ./aim
 import ./bench { Bench }
@@ -15,7 +16,8 @@ import ./session
 import ./sound
 import ./workshop
 
-claim never uses Storage.set except [session.record_win, sound.toggle, workshop.keep, my_cabins.save, my_cabins.record_win]
+claim never uses Storage.set except [session.record_win, sound.toggle, workshop.keep, my_cabins.save, my_cabins.record_win, my_cabins.rename, my_cabins.delete]
+claim before my_cabins.delete(_) { dialog.confirm returned true }
 
 type Popup = cabins | help
 
@@ -45,6 +47,7 @@ view Page() {
     if @popup == :cabins { <Cabins on.close={@popup = none}/> }
     if @popup == :help { <Help on.close={@popup = none}/> }
     <Opening/>
+    <ConfirmDialog/>
     <ToastList/>
   </div>
 }

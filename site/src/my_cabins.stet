@@ -40,4 +40,14 @@ pub fn record_win(id: Text, level: Level, game: Game) {
   if @is_unsaved { warn() }
 }
 
+pub fn rename(id: Text, name: Name) {
+  @stored.change(it => it.rename(id, name))
+  if @is_unsaved { warn() }
+}
+
+pub fn delete(id: Text) {
+  @stored.change(it => it.delete(id))
+  if @is_unsaved { warn() }
+}
+
 fn warn() { toasts.show(unsaved_warning, kind: :error, duration: 10s) }

@@ -107,6 +107,16 @@ pub fn start(name: Str, text: Str) {
   change(Draft { id: page.uuid(), name, text }, :fresh_start)
 }
 
+pub fn start_edit(id: Str, cabin: SavedCabin) {
+  begin_step()
+  change(Draft { id, name: cabin.name, text: cabin.drawing }, :fresh_start)
+}
+
+// Otherwise, saving an edit of that cabin would bring its old name back.
+pub fn follow_rename(id: Str, new_name: Name) {
+  if @draft.id == id { type_name(new_name) }
+}
+
 pub fn choose(chosen: Brush) { @brush = chosen }
 
 pub fn paint(from: Square, to: Square) {
