@@ -542,6 +542,11 @@ dialog > header h2 {
   font-weight: 700;
 }
 
+.uncopied textarea {
+  min-height: 7rem;
+  word-break: break-all;
+}
+
 /* Most checks are over before this shows. */
 
 .opening,

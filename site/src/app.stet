@@ -12,9 +12,12 @@ import ./my_cabins
 import ./opening { Opening }
 import ./panel { Briefing, Gauges, Tools, Vents }
 import ./result { Result }
+import ./sending { UncopiedLink }
 import ./session
 import ./sound
 import ./workshop
+
+with sending.Copier = sending.BrowserCopier {}
 
 claim never uses Storage.set except [session.record_win, sound.toggle, workshop.keep, my_cabins.save, my_cabins.record_win, my_cabins.rename, my_cabins.delete]
 claim before my_cabins.delete(_) { dialog.confirm returned true }
@@ -47,6 +50,7 @@ view Page() {
     if @popup == :cabins { <Cabins on.close={@popup = none}/> }
     if @popup == :help { <Help on.close={@popup = none}/> }
     <Opening/>
+    <UncopiedLink/>
     <ConfirmDialog/>
     <ToastList/>
   </div>

@@ -51,6 +51,9 @@ view Actions() {
     if workshop.original is none {
       <button disabled={has_no_par} on.click={workshop.save()}><Icon name={icons.save}/>"Save"</button>
     }
+    <button disabled={has_no_par} on.click={workshop.copy_link()}>
+      <Icon name={icons.link}/>"Copy link"
+    </button>
     <label>
       <span>"Name"</span>
       <input

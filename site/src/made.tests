@@ -32,7 +32,7 @@ test "a made cabin is won for three stars, which aren't kept, and leads back to 
 test "nothing can be done with a drawing until its par is shown" {
   tab = open_game()
   open_workshop(tab)
-  buttons: List<Text> = ["Play", "Save"]
+  buttons: List<Text> = ["Play", "Save", "Copy link"]
   for (text, is_off) in [(corridor, false), ("#######\n#F.*@.#\n#######", true), ("#F*@#", true)] {
     paste_drawing(tab, text)
     expect buttons.all(button => tab.is_disabled(button))

@@ -4,6 +4,7 @@ import ./aim
 import ./my_cabins
 import ./rules/game { food_left, is_ring_lost }
 import ./rules/levels { levels }
+import ./sending
 import ./session
 import ./workshop
 
@@ -24,7 +25,7 @@ view Offers() {
   is_safe = session.saved_cabin is not none and not my_cabins.is_unsaved
 
   <div class="offers">
-    if session.origin == :spilled {
+    if session.origin is :spilled | :received {
       <button class="small" disabled={is_safe} on.click={session.save()}>
         <Icon name={icons.save}/>if is_safe { "Saved" } else { "Save" }
       </button>
@@ -34,6 +35,9 @@ view Offers() {
         <Icon name={icons.hammer}/>"Workshop"
       </button>
     }
+    <button class="small" on.click={sending.copy_link(session.name, session.level.drawing)}>
+      <Icon name={icons.link}/>"Copy link"
+    </button>
   </div>
 }
 

@@ -47,6 +47,8 @@ view Victory(on.choose_cabin) {
         </button>
       } else if is_last {
         <button class="primary" autofocus on.click={on.choose_cabin()}>"See your stars"</button>
+      } else if session.origin == :received {
+        <button class="primary" autofocus on.click={on.choose_cabin()}>"More cabins"</button>
       } else if session.origin == :made {
         <button class="primary" autofocus on.click={workshop.open()}>"Back to the Workshop"</button>
       } else {

@@ -24,7 +24,7 @@ const searches_per_pause = 16
 pub data Playback { vent: Int, before: Scene, after: Scene, began: MonotonicTime }
 
 // Where the level in play came from. Only the fifteen are `listed`.
-pub type Origin = listed | spilled | made
+pub type Origin = listed | spilled | made | received
 
 live saved = storage.slot("progress", Progress {})
 pub live progress = @saved.value

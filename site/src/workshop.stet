@@ -12,6 +12,7 @@ import ./rules/grid { Square }
 import ./rules/levels { Level }
 import ./rules/made { no_win, untitled }
 import ./rules/shelf { Name, SavedCabin, name_from, name_rule }
+import ./sending
 import ./session
 
 // A check begins only after this pause, so that a stroke doesn't start one for each of its squares.
@@ -96,6 +97,12 @@ fn save_as(id: Text) {
   playable = copy @level else return
   proper_name = copy @name else return toasts.show(name_rule, kind: :error)
   if my_cabins.save(id, proper_name, playable) { keep(Draft { ..@draft, id }) }
+}
+
+pub fn copy_link() {
+  playable = copy @level else return
+  if @name is none { return toasts.show(name_rule, kind: :error) }
+  sending.copy_link(playable.name, playable.drawing)
 }
 
 pub fn type_name(name: Text) { keep(Draft { ..@draft, name }) }
