@@ -579,7 +579,8 @@ svg.outline {
   max-width: none;
 }
 
-.help ul {
+.help ul,
+.help .topics {
   display: grid;
   grid-template-columns: repeat(auto-fit, minmax(min(22rem, 100%), 1fr));
   gap: 1.25rem 1.5rem;
@@ -611,6 +612,21 @@ svg.outline {
   font-size: 0.88rem;
 }
 
+.help h3.part {
+  color: var(--gold);
+  font-weight: 800;
+}
+
+.help .topics {
+  row-gap: 0.75rem;
+}
+
+.help h4 {
+  margin: 0 0 0.2rem;
+  font-size: 0.95rem;
+}
+
+.help .topics p,
 .help li p {
   margin: 0;
 }

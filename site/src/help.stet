@@ -7,6 +7,7 @@ import ./art/picture
 import ./keys
 import ./rules/plan
 import ./rules/scene { Scene }
+import ./workshop
 
 // Each rule is shown by a little cabin, three squares by two, which the game's own code draws.
 data Rule { key title: Text, drawing: Text, words: Text }
@@ -38,6 +39,35 @@ const rules: List<Rule> = [
   },
 ]
 
+data Topic { key title: Text, words: Text }
+
+const workshop_topics: List<Topic> = [
+  Topic {
+    title: "Draw",
+    words: "Open the Workshop from Cabins, and start from an empty hull or the cabin in play. Choose "
+      + "a brush, and paint with a mouse or a finger. By keyboard, 1 to 9 choose, and on the grid the "
+      + "arrows move and Space paints. Undo takes back a stroke. You can also type, paste or copy the "
+      + "cabin as text. The draft survives a reload.",
+  },
+  Topic {
+    title: "Check and play",
+    words: "A cabin is at most 13 squares by 9, and walled in. It has one ring, 1 to 12 pieces of "
+      + "food, and 1 to 4 vents, at least one a filter. If it can be won in 7 bursts or fewer, the "
+      + "Workshop shows its par, and you can play it, save it or copy its link.",
+  },
+  Topic {
+    title: "Keep",
+    words: "Save puts a cabin, a spill or one that you were sent under My cabins, which holds 30. "
+      + "There you can play, edit, rename or delete it. Only saved cabins keep stars, and those don't "
+      + "count toward the 45. Changing a cabin's squares clears them.",
+  },
+  Topic {
+    title: "Send",
+    words: "Copy link works for any cabin in play. The link holds the name and the whole cabin, and "
+      + "opens it at its start in any browser. Opening one saves nothing, and leaves your draft alone.",
+  },
+]
+
 pub view Help(on.close) {
   <Dialog class="help dark" aria-labelledby="help-title" on.close={on.close()}>
     <header>
@@ -63,6 +93,11 @@ pub view Help(on.close) {
       "Point at a vent, or tap it once, to see what it would do. "
       "Undoing and hints are free, and a win at par earns three stars."
     </p>
+    <h3 class="part">"Make your own in the Workshop"</h3>
+    <div class="topics">
+      for topic in workshop_topics { <div><h4>{topic.title}</h4><p>{topic.words}</p></div> }
+    </div>
+    <h3 class="part">if workshop.is_open { "Keys in the Workshop" } else { "Keys" }</h3>
     <shortcuts.Sheet commands={keys.shortcuts_now}/>
   </Dialog>
 }

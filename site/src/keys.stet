@@ -4,7 +4,16 @@ import ./rules/drawing { Brush }
 import ./session
 import ./workshop
 
-pub type Action = run(vent: Int) | undo | restart | hint | choose(Brush) | undo_stroke | cabins | sound | help
+pub type Action =
+  | run(vent: Int)
+  | undo
+  | restart
+  | hint
+  | choose(Brush)
+  | undo_stroke
+  | cabins
+  | sound
+  | help
 
 const digits: List<Keys> = ["1", "2", "3", "4", "5", "6", "7", "8", "9"]
 
@@ -25,11 +34,7 @@ const other_shortcuts: List<Command<Action>> = [
 ]
 
 live vent_shortcuts = List.filled_by(session.scene.cabin.vents.size, vent => {
-  Command {
-    id: Action.run(vent),
-    label: session.scene.cabin.vent_name(vent),
-    keys: digits[vent],
-  }
+  Command { id: Action.run(vent), label: session.scene.cabin.vent_name(vent), keys: digits[vent] }
 })
 
 pub live shortcuts_now = if workshop.is_open {

@@ -1,5 +1,5 @@
 import test_tabs { css, role }
-import ./pages { caption, finish_burst, gauges, open_cabin, open_game }
+import ./pages { caption, finish_burst, gauges, open_cabin, open_game, open_workshop }
 
 with test_tabs
 
@@ -36,4 +36,12 @@ test "keys do nothing to the game behind a dialog, and work again once it's clos
   expect gauges(tab)[0] == "3"
   tab.press("c")
   expect tab.is_visible(role(:dialog, "Cabins"))
+}
+
+test "How to play explains the Workshop, and lists its keys while it's open" {
+  tab = open_game()
+  open_workshop(tab)
+  tab.press("?")
+  expect tab.texts(css(".topics h4")) == ["Draw", "Check and play", "Keep", "Send"]
+  expect tab.has_text(css(".shortcuts"), "Droplet") and not tab.has_text(css(".shortcuts"), "Hint")
 }
