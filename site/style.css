@@ -102,16 +102,22 @@ h1 span {
   color: var(--soft);
 }
 
+.topline,
 .offers {
   display: flex;
   flex-wrap: wrap;
-  gap: 0.4rem;
-  margin-top: 0.6rem;
+  align-items: center;
+  justify-content: space-between;
+  gap: 0.3rem;
 }
 
 .offers button {
-  min-height: 2.25rem;
+  gap: 0.3rem;
+  height: auto;
+  min-height: 1.9rem;
+  padding: 0 0.55rem;
   background: #15213f;
+  font-size: 0.8rem;
 }
 
 .caption {
@@ -387,6 +393,26 @@ button.hinted {
   70% { scale: 1.3; }
 }
 
+/* Fields, and the toasts, which keep clear of the buttons at the bottom. */
+
+input,
+textarea {
+  background: #060a18;
+}
+
+.toasts {
+  --toasts-inset: 3.75rem 0.6rem auto auto;
+}
+
+.toast {
+  border: 1px solid var(--filter);
+  background: #15213f;
+}
+
+.toast[data-kind="error"] {
+  border-color: var(--alarm);
+}
+
 /* Dialogs */
 
 dialog {
@@ -462,6 +488,8 @@ dialog > header h2 {
 
 .more button {
   flex: 1 1 19rem;
+  row-gap: 0;
+  padding-block: 0.4rem;
   flex-wrap: wrap;
   height: auto;
   min-height: 3rem;
@@ -826,7 +854,7 @@ svg.outline {
   border: 2px solid var(--line);
   border-radius: 0.8rem;
   background: var(--glass);
-  font-size: 0.75rem;
+  font-size: min(0.75rem, 3.6vw);
   line-height: 1.15;
   touch-action: manipulation;
 }
@@ -1000,6 +1028,7 @@ svg.outline {
 
   .workshop .stage {
     aspect-ratio: auto;
+    min-height: calc(100dvh - 11rem);
     max-height: none;
   }
 }

@@ -19,7 +19,16 @@ import ./workshop
 
 with sending.Copier = sending.BrowserCopier {}
 
-claim never uses Storage.set except [session.record_win, sound.toggle, workshop.keep, my_cabins.save, my_cabins.record_win, my_cabins.rename, my_cabins.delete]
+claim never uses Storage.set except [
+  session.record_win,
+  sound.toggle,
+  workshop.keep,
+  my_cabins.save,
+  my_cabins.record_win,
+  my_cabins.rename,
+  my_cabins.delete,
+]
+
 claim before my_cabins.delete(_) { dialog.confirm returned true }
 
 type Popup = cabins | help

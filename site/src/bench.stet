@@ -1,6 +1,8 @@
 // The Workshop's screen.
 import icons { Icon }
 import ./easel { Brushes, Easel }
+import ./rules/draft { empty_hull }
+import ./rules/made { untitled }
 import ./rules/drawing { Brush, most_rows }
 import ./rules/shelf { name_rule }
 import ./session
@@ -98,10 +100,16 @@ view AsText() {
 }
 
 view Starts() {
+  // On a phone the grid is out of sight from here.
+  fn start(name: Text, text: Text) {
+    workshop.start(name, text)
+    Window.scroll_into_view("board")
+  }
+
   <div class="starts" role="group" aria-labelledby="starts-title">
     <span id="starts-title">"Start again from"</span>
-    <button on.click={workshop.start_empty()}>"An empty hull"</button>
-    <button on.click={workshop.start(session.name, session.level.drawing)}>
+    <button on.click={start(untitled, empty_hull)}>"An empty hull"</button>
+    <button on.click={start(session.name, session.level.drawing)}>
       "The cabin in play" <small>{session.name}</small>
     </button>
   </div>

@@ -25,7 +25,7 @@ test "a made cabin is won for three stars, which aren't kept, and leads back to 
   run_vents(tab, ["Filter 1"])
   expect tab.texts(css(".result p")) == ["Clean in 1 burst. It can't be done in fewer."]
   expect tab.count(css(".result .earned")) == 3 and tab.stored_keys(:local) == ["draft"]
-  tab.click("Back to the Workshop")
+  tab.click("To the Workshop")
   expect tab.is_visible("Par 1") and tab.value("As text") == corridor
 }
 

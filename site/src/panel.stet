@@ -10,13 +10,15 @@ import ./workshop
 
 pub view Briefing() {
   <section class="briefing">
-    <small>
-      if session.position is some(position) { "Cabin {position + 1} of {levels.size} · " }
-      "Par {session.level.par}"
-    </small>
+    <div class="topline">
+      <small>
+        if session.position is some(position) { "Cabin {position + 1} of {levels.size} · " }
+        "Par {session.level.par}"
+      </small>
+      <Offers/>
+    </div>
     <h2>{session.name}</h2>
     <p>{session.level.lesson}</p>
-    <Offers/>
   </section>
 }
 

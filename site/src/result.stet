@@ -50,7 +50,7 @@ view Victory(on.choose_cabin) {
       } else if session.origin == :received {
         <button class="primary" autofocus on.click={on.choose_cabin()}>"More cabins"</button>
       } else if session.origin == :made {
-        <button class="primary" autofocus on.click={workshop.open()}>"Back to the Workshop"</button>
+        <button class="primary" autofocus on.click={workshop.open()}>"To the Workshop"</button>
       } else {
         <button class="primary" autofocus on.click={session.open_surprise()}>
           if session.is_spilling { "Spilling…" } else { "Spill another" }

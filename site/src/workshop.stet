@@ -1,8 +1,8 @@
 // The cabin that's being made, and what the player can do to it.
 import page
 import storage
-import widgets/toasts
 import extra/undo
+import widgets/toasts
 import ./checker
 import ./my_cabins
 import ./rules/draft { Draft, empty_hull }
@@ -107,8 +107,6 @@ pub fn copy_link() {
 
 pub fn type_name(name: Text) { keep(Draft { ..@draft, name }) }
 
-pub fn start_empty() { start(untitled, empty_hull) }
-
 pub fn start(name: Str, text: Str) {
   begin_step()
   change(Draft { id: page.uuid(), name, text }, :fresh_start)
@@ -138,7 +136,10 @@ pub fn type_text(text: Str) { change(Draft { ..@draft, text }, :typing) }
 pub fn begin_step() { @open_step = none }
 
 fn change(changed: Draft, step: Step) {
-  if @open_step != step { @history.record(if step == :fresh_start { :draft(@draft) } else { :text(@draft.text) }) }
+  if @open_step != step {
+    @history.record(if step == :fresh_start { :draft(@draft) } else { :text(@draft.text) })
+  }
+
   @open_step = step
   keep(changed)
 }
