@@ -589,7 +589,7 @@ dialog > header h2 {
 }
 
 @keyframes appear {
-  from { opacity: 0; }
+  from { opacity: 0; pointer-events: none; }
 }
 
 svg.outline {

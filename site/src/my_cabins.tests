@@ -135,3 +135,22 @@ test "a cabin that was changed in storage is played at its true par, or not at a
   play_saved(tab, 1)
   expect heading(tab) == ["Par 2", "Tea"] and gauges(tab)[0] == "4"
 }
+
+test "a double click opens a saved cabin, and Escape during its check doesn't" {
+  tab = open_game()
+  store_cabins(tab, 1, made_level("", corridor, 1))
+  tab.click("Cabins")
+  tab.click(css(".mine li > button"))
+  tab.press("escape")
+  wait(400ms)
+  expect heading(tab)[1] == "Good morning"
+  tab.click("Cabins")
+  tab.hover(css(".mine li > button"))
+  for _ in 0..2 {
+    tab.pointer_down()
+    tab.pointer_up()
+  }
+
+  wait(400ms)
+  expect heading(tab)[1] == "Tea"
+}

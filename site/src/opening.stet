@@ -1,5 +1,5 @@
 // Opens a cabin that comes from outside the page. Its par is found afresh, and never taken on trust.
-import widgets/dialog { Dialog }
+import widgets/dialog { AlertDialog }
 import widgets/toasts
 import ./checker
 import ./rules/drawing { Drawing }
@@ -26,9 +26,9 @@ pub action open(name: Text, text: Text, origin: Origin, id: Text?) {
 // This keeps the player from beginning a game that's about to be replaced.
 pub view Opening() {
   if open.running {
-    <Dialog class="opening dark" aria-label="Opening a cabin" on.close={open.stop()}>
+    <AlertDialog class="opening dark" aria-label="Opening a cabin" on.close={open.stop()}>
       <p><span class="spinner"></span>"Checking the cabin…"</p>
       <button on.click={open.stop()}>"Cancel"</button>
-    </Dialog>
+    </AlertDialog>
   }
 }
