@@ -51,7 +51,9 @@ view Actions() {
       <Icon name={icons.play}/>"Play"
     </button>
     if workshop.original is none {
-      <button disabled={has_no_par} on.click={workshop.save()}><Icon name={icons.save}/>"Save"</button>
+      <button disabled={has_no_par} on.click={workshop.save()}>
+        <Icon name={icons.save}/>"Save"
+      </button>
     }
     <button disabled={has_no_par} on.click={workshop.copy_link()}>
       <Icon name={icons.link}/>"Copy link"
@@ -68,7 +70,9 @@ view Actions() {
     if workshop.name is none { <p class="danger">{name_rule}</p> }
     if workshop.original is some(original) {
       <p>"You're editing “{original.name}” from My cabins."</p>
-      <button disabled={has_no_par} on.click={workshop.save()}><Icon name={icons.save}/>"Save changes"</button>
+      <button disabled={has_no_par} on.click={workshop.save()}>
+        <Icon name={icons.save}/>"Save changes"
+      </button>
       <button disabled={has_no_par} on.click={workshop.save_as_new()}>"Save as new"</button>
     }
   </div>
@@ -92,7 +96,9 @@ view AsText() {
   <ul class="legend" aria-label="Symbols">
     for brush in Brush.all {
       <li>
-        <code>if brush == :outside { "space" } else { "{brush.symbol}" }</code>
+        <code>
+          if brush == :outside { "space" } else { "{brush.symbol}" }
+        </code>
         {brush.name}
       </li>
     }

@@ -97,7 +97,9 @@ pub view Help(on.close) {
     <div class="topics">
       for topic in workshop_topics { <div><h4>{topic.title}</h4><p>{topic.words}</p></div> }
     </div>
-    <h3 class="part">if workshop.is_open { "Keys in the Workshop" } else { "Keys" }</h3>
+    <h3 class="part">
+      if workshop.is_open { "Keys in the Workshop" } else { "Keys" }
+    </h3>
     <shortcuts.Sheet commands={keys.shortcuts_now}/>
   </Dialog>
 }

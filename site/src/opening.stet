@@ -1,4 +1,5 @@
-// Opens a cabin that comes from outside the page. Its par is found afresh, and never taken on trust.
+// Opens a cabin that comes from outside the page. Its par is found afresh, and never taken on
+// trust.
 import widgets/dialog { AlertDialog }
 import widgets/toasts
 import ./checker

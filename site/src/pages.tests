@@ -125,6 +125,7 @@ pub fn saved_cabins(tab: BrowserTab) -> List<Text> {
   described = List.filled_by(tiles.size, i => {
     "{tiles[i]}, {tab.count(css(".mine li:nth-child({i + 1}) .earned"))} stars"
   })
+
   tab.click("Close")
   described
 }
@@ -136,4 +137,6 @@ pub fn play_saved(tab: BrowserTab, number: Int) {
   wait(400ms)
 }
 
-pub fn has_toast(tab: BrowserTab, words: Str) -> Bool { tab.count(css(".toast"), showing: words) > 0 }
+pub fn has_toast(tab: BrowserTab, words: Str) -> Bool {
+  tab.count(css(".toast"), showing: words) > 0
+}

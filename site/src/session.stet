@@ -41,9 +41,15 @@ pub var hint: Hint? = none
 // Where the level is among the fifteen, if it's one of them.
 pub live position = if @origin == :listed { levels.find(@level) } else { none }
 
-// Which of My cabins the level is. It may not be saved yet, or may since have been edited or deleted.
+// Which of My cabins the level is. It may not be saved yet, or may since have been edited or
+// deleted.
 pub var saved_id: Text? = none
-pub live saved_cabin: SavedCabin? = if @saved_id is some(id) { my_cabins.shelf.find(id, @level) } else { none }
+
+pub live saved_cabin: SavedCabin? = if @saved_id is some(id) {
+  my_cabins.shelf.find(id, @level)
+} else {
+  none
+}
 
 // A saved cabin can be renamed while it's in play.
 pub live name: Text = @saved_cabin?.name else @level.name
@@ -106,7 +112,11 @@ fn record_any_own_win() {
 // Puts the level in My cabins, with its stars if it has just been won.
 pub fn save() {
   id = if @saved_cabin is not none and @saved_id is some(known) { copy known } else { page.uuid() }
-  if my_cabins.save(id, name_from(@name) else panic("a level in play has a proper name"), copy @level) {
+  if my_cabins.save(
+    id,
+    name_from(@name) else panic("a level in play has a proper name"),
+    copy @level,
+  ) {
     @saved_id = id
     record_any_own_win()
   }

@@ -18,7 +18,8 @@ pub fn draw_outside(pen: Pen, square: Square) {
   })
 }
 
-// The game shows a hatch only by the walls beside it, and one that's just been painted may have none.
+// The game shows a hatch only by the walls beside it, and one that's just been painted may have
+// none.
 pub fn draw_sill(pen: Pen, square: Square) {
   placed(pen, center_of(square), () => {
     for y in [-0.1, 0.1] {

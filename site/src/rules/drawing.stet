@@ -53,6 +53,10 @@ pub fn Drawing.put(edit self, square: Square, symbol: Char) {
 
 // Paints each square of the grid that a pointer crosses on its way between two squares.
 pub fn Drawing.paint(edit self, from: Square, to: Square, brush: Brush) {
+  claim every square: Square {
+    @at(square) == (old self).at(square) or (is_on_grid(square) and @at(square) == brush.symbol)
+  }
+
   steps = max(max((to.x - from.x).abs(), (to.y - from.y).abs()), 1)
   for step in 0..=steps {
     square = Square {

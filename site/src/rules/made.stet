@@ -2,7 +2,7 @@
 import ./drawing { Drawing }
 import ./faults { faults_of, is_cabin }
 import ./levels { Level }
-import ./par { fewest_bursts, is_par }
+import ./par { can_be_won, fewest_bursts, is_par }
 
 pub const highest_par = 7
 pub const no_win = "No win in {highest_par} bursts or fewer"
@@ -12,6 +12,11 @@ pub const untitled = "Untitled cabin"
 pub fn level_of(drawing: Drawing) -> Level? {
   claim if result is some(level) {
     is_cabin(drawing) and level.par <= 7 and is_par(level.start(), level.par)
+  }
+
+  // No cabin that could be played is turned away.
+  claim if result is none and is_cabin(drawing) {
+    not can_be_won(made_level(untitled, drawing.without_margins().text(), 7).start(), 7)
   }
 
   if not faults_of(drawing).is_empty() { return none }

@@ -55,6 +55,8 @@ pub fn Shelf.save(edit self, id: Str, name: Name, level: Level) {
 
 // The cabin that has this id, so long as it still has this level's squares.
 pub fn Shelf.find(self, id: Str, level: Level) -> SavedCabin? {
+  claim if result is some(cabin) { @cabins.get(id) == cabin and cabin.drawing == level.drawing }
+
   cabin = try @cabins.get(id)
   if cabin.drawing == level.drawing { cabin } else { none }
 }
