@@ -2,7 +2,8 @@
 
 A puzzle on a 2D canvas. Breakfast has escaped in a weightless cabin. Run one vent at a time to draw
 every crumb and droplet into a filter, and keep the wedding ring out of it, in only a few bursts.
-There are fifteen cabins, and endless surprise spills.
+There are fifteen cabins, endless surprise spills, and a Workshop in which to make, keep and send
+your own.
 
 Point at a vent to see what it would do, and click to run it. With a finger, tap once to see and
 again to run: a tap runs only the vent whose forecast is showing. There's no forecast while a burst
@@ -62,26 +63,47 @@ cabin can also be typed, pasted and copied as text, a row to a line. The draft s
     .  floor    F  filter    o  droplet
     =  hatch                 @  the ring
 
-**Checking.** A cabin is at most 13 squares wide and 9 tall, walls included. It has exactly one ring,
-1 to 12 pieces of food, and 1 to 4 vents, at least one a filter. Every square that isn't wall or
-outside has neither the drawing's edge nor outside on any of its four sides. Vents are numbered in
-reading order, and a crumb and a droplet that touch start stuck. After each change the Workshop says
-what's wrong, or else "Checking…" and then the par or "No win in 7 bursts or fewer". Painting never
-waits for that. Play, Save and Copy link work only while a par is shown.
+**Checking.** A cabin is at most 13 squares wide and 9 tall, walls included. It has exactly one
+ring, 1 to 12 pieces of food, and 1 to 4 vents, at least one a filter. Every square that isn't wall
+or outside has neither the drawing's edge nor outside on any of its four sides. Vents are numbered
+in reading order, and a crumb and a droplet that touch start stuck. After each change the Workshop
+says what's wrong, or else "Checking…" and then the par or "No win in 7 bursts or fewer". Painting
+never waits for that. Play, Save and Copy link work only while a par is shown.
 
 **Playing.** A made cabin plays like any other, and has a way back to the Workshop.
 
-**Keeping.** Save puts a cabin under "My cabins", where it can be played, edited, renamed, or deleted
-after confirming. A name has 1 to 30 characters, and needn't be unique. There's room for 30 cabins.
-Saving an edit replaces that cabin: changed squares clear its stars, and a new name alone doesn't.
-Only saved cabins keep stars, and these never count toward the 45. If the browser won't save, the
-page says so.
+**Keeping.** Save puts a cabin under "My cabins", where it can be played, edited, renamed, or
+deleted after confirming. A name has 1 to 30 characters, and needn't be unique. There's room for 30
+cabins. Saving an edit replaces that cabin: changed squares clear its stars, and a new name alone
+doesn't. Only saved cabins keep stars, and these never count toward the 45. If the browser won't
+save, the page says so.
 
 **Sending.** Copy link is offered in the Workshop, and for whatever cabin is in play. The link holds
-the name and the cabin, needs no server, and opens that cabin at its start. Opening it saves nothing,
-and leaves the draft alone. Save is offered for a received cabin and for a spill. A link that can't
-be read, or whose cabin the Workshop wouldn't let be played, gets a message, and the game opens as
-usual. If copying is refused, the page shows the link.
+the name and the cabin, needs no server, and opens that cabin at its start. Opening it saves
+nothing, and leaves the draft alone. Save is offered for a received cabin and for a spill. A link
+that can't be read, or whose cabin the Workshop wouldn't let be played, gets a message, and the game
+opens as usual. If copying is refused, the page shows the link.
+
+The finer points:
+
+- In the Workshop, 1 to 9 choose a brush and Z undoes. On the grid, the arrows move, and Space or
+  Enter paints. Undo also takes back typing, and brings back a draft that Edit or a fresh start
+  replaced, until the page is reloaded. Tabs share one draft.
+- Outside that lies round a cabin doesn't count toward its size, so indented text can be pasted. If
+  it wouldn't fit the grid with that margin, the margin is dropped. Moving a whole cabin on the grid
+  doesn't change its squares.
+- Once a draft is saved, it's an edit of that cabin, and Save becomes "Save changes" and "Save as
+  new". A win in it earns stars only while it has the saved cabin's squares.
+- A spill or a received cabin that's saved just after a win keeps that win's stars.
+- A name's characters are Unicode code points, and spaces at its ends are dropped. Save and Copy
+  link refuse a bad name. Play calls that cabin "Untitled cabin".
+- A saved cabin or a link is checked afresh each time that it's opened. The slowest check that was
+  found takes a little over two seconds on a desktop. Checks run on another thread, unless its
+  script can't be loaded, and then the page does wait.
+- A link stays in the address until its cabin is saved or left. A copy of one of the fifteen, saved
+  or received, earns none of the 45 stars.
+- A change that the browser wouldn't save lasts until a reload, and is saved with the next one that
+  works.
 
 ## What's proved
 
@@ -126,9 +148,25 @@ Of a game:
   or it would end with every piece as it was. Then nothing changes, and the refusal gives the right
   reason. Undo takes back just the last burst, and Restart all of them (game.stet).
 - `Progress.record` keeps the better result for a cabin, and changes no other cabin's. A win earns
-  three stars at par, two at one over and one at two over (progress.stet). The page writes to
-  storage only once a game has been won, or for the sound's switch (session.stet, app.stet). What it
-  writes is only tested.
+  three stars at par, two at one over and one at two over (progress.stet). The page records a
+  result only once a game has been won. Its only other writes to storage are for the sound's switch,
+  the draft and My cabins (session.stet, my_cabins.stet, app.stet). What it writes is only tested.
+
+Of the Workshop:
+
+- **A made cabin can be won in its par, and in no fewer.** `level_of` gives a level only for a
+  drawing that keeps the rules under Checking, and turns such a drawing away only if it has no win
+  in 7 bursts. The game never refuses a burst of a quickest win (made.stet, par.stet). This is about
+  the level's text as the game reads it. Writing that text from the drawing is only tested.
+- A drawing is said to have no fault exactly when it keeps those rules (faults.stet). Which reason
+  is given is only tested.
+- **Saving, renaming, deleting or winning one saved cabin changes no other.** There are never more
+  than 30, and a save is refused exactly when it would add a 31st. A save keeps the stars just if
+  the drawing is the same, and a rename always does. A win counts only for a cabin that still has
+  the drawing that was played (shelf.stet). That the page names the right cabin is only tested.
+- Opening a link writes nothing to storage, and a cabin is deleted only after a question has been
+  answered yes (sending.stet, app.stet).
+- A stroke paints nothing but its brush, and nothing off the grid (drawing.stet).
 
 ## What's only tested
 
@@ -136,7 +174,7 @@ The proofs start from a cabin and its pieces, and stop at the scenes and the num
 proved:
 
 - Reading a cabin from its drawing, and so that no wall is counted as floor.
-- That each cabin can be won at par and in no fewer, by trying every shorter run.
+- That each of the fifteen cabins can be won at par and in no fewer, by trying every shorter run.
 - The solver, the hints and the surprise spills, which are compared with trying every run: the
   solver on random cabins, the hints in every game of the first five cabins, and thirty spills'
   pars.
@@ -147,6 +185,11 @@ proved:
   release. Examples check that the page forecasts the vent that's aimed at.
 - That a win is saved under the right cabin's name, with the bursts that it took, and beside the
   results that were there, even with two tabs open, and that the stars are added up rightly.
+- That the page gets each drawn, saved or received level from `level_of`, and never shows an old par
+  for a new drawing. The list of My cabins shows the par that was saved.
+- That a made cabin's wins stay out of the 45 stars, even under the name of one of the fifteen.
+- Reading a drawing from text, which squares a stroke crosses, Undo in the Workshop, and that a link
+  gives back its name and cabin and can't be read once it's cut short.
 - All else that the page shows and does: the gauges, the captions, the mouse, keys and touch, and
   the layout in windows as narrow as 280 pixels. The tests read the pieces, arrows and warnings back
   from the canvas's pixels, check random taps against what the caption offered, and play the whole
@@ -160,10 +203,17 @@ The sounds are played in the tests, but nothing checks how they sound, or how th
 ## The code
 
 site/src/rules/ has the rules, with no vars or views, and site/src/art/ draws them. In site/src/,
-session.stet and aim.stet hold the state of play, and most of the rest are views. To add a cabin,
-draw it in rules/levels.stet, and the tests will check its par. rules/hauling.stet has no code: it
-says where a clump has to go, and rules/clumps.stet is proved against it.
+session.stet and aim.stet hold the state of play, workshop.stet the draft, and my_cabins.stet what's
+saved. opening.stet and sending.stet bring cabins in and out, and most of the rest are views. To add
+a cabin, draw it in rules/levels.stet, and the tests will check its par. rules/hauling.stet has no
+code: it says where a clump has to go, and rules/clumps.stet is proved against it.
 
-The page uses Stet's look, icons, dialog and shortcuts. It leaves extra/undo, since the game's own
-list of scenes is what its proofs are about, and toasts and tooltips, since the one caption under
-the cabin says everything and has to work for a finger too.
+The page uses Stet's look, icons, dialog, shortcuts and toasts, and extra/undo in the Workshop. It
+leaves these:
+
+- extra/undo for the game, since the game's own list of scenes is what its proofs are about.
+- Tooltips, since everything has to work for a finger too. What a burst does is in the caption.
+- extra/code_view's field for a cabin's text, since it keeps the indent at Enter, and here a leading
+  space is a square.
+- Menus for a saved cabin's three buttons, which fit on its tile, and list_keys for the grid, since
+  that moves along one axis.
