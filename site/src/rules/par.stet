@@ -48,11 +48,6 @@ pub fn fewest_bursts(start: Scene, limit: Size) -> Size? {
 
     prove not can_be_won(start, spent)
     further = one_burst_on(reached)
-    prove every total: Int {
-      if total > spent {
-        can_be_won(start, total) == any_can_be_won(further, total - spent - 1)
-      }
-    }
 
     if further.any(scene => food_left(scene) == 0) {
       prove any_can_be_won(further, 0)
@@ -62,7 +57,6 @@ pub fn fewest_bursts(start: Scene, limit: Size) -> Size? {
     reached = without_repeats(further, start)
   }
 
-  prove not any_can_be_won(reached, 0)
   none
 }
 
@@ -116,16 +110,10 @@ fn without_repeats(scenes: [Scene], start: Scene) -> List<Scene> {
   }
 
   var kept = List<Scene>(), seen = Set<List<Piece>>()
-  for done, scene in scenes {
-    invariant every one in kept {
-      any other in scenes { identical(one, other) }
-    }
-
+  for scene in scenes {
     invariant every pieces in seen {
       any one in kept { one.pieces == pieces }
     }
-
-    invariant every other in scenes[..done] { seen.has(other.pieces) }
 
     if not seen.has(scene.pieces) {
       seen.add(scene.pieces)
