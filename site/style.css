@@ -393,7 +393,7 @@ button.hinted {
   70% { scale: 1.3; }
 }
 
-/* Fields, and the toasts, which keep clear of the buttons at the bottom. */
+/* Fields, and the toasts, which keep clear of the game's buttons and of a wide dialog's Close. */
 
 input,
 textarea {
@@ -401,7 +401,9 @@ textarea {
 }
 
 .toasts {
-  --toasts-inset: 3.75rem 0.6rem auto auto;
+  --toasts-inset: 0.5rem 0 auto;
+  width: min(24rem, 100vw - 1rem);
+  margin-inline: auto;
 }
 
 .toast {
