@@ -3,13 +3,13 @@
 A puzzle on a 2D canvas. Breakfast has escaped in a weightless cabin. Run one vent at a time to draw
 every crumb and droplet into a filter, and keep the wedding ring out of it, in only a few bursts.
 There are fifteen cabins, endless surprise spills, and a Workshop in which to make, keep and send
-your own.
+your own. Mirror plays a cabin the other way round.
 
 Point at a vent to see what it would do, and click to run it. With a finger, tap once to see and
 again to run: a tap runs only the vent whose forecast is showing. There's no forecast while a burst
 is being shown or a spill is being made. Undo and hints are free. The keys are 1 to 4 for the vents,
-Z to undo, R to restart, H for a hint, C for the cabins, M for the sound and ? for help. Stars are
-saved in the browser.
+Z to undo, R to restart, H for a hint, F for the mirror, C for the cabins, M for the sound and ? for
+help. Stars are saved in the browser.
 
 It's written in Stet, whose pages are experimental. It has only been tried in Chromium.
 
@@ -67,8 +67,9 @@ cabin can also be typed, pasted and copied as text, a row to a line. The draft s
 ring, 1 to 12 pieces of food, and 1 to 4 vents, at least one a filter. Every square that isn't wall
 or outside has neither the drawing's edge nor outside on any of its four sides. Vents are numbered
 in reading order, and a crumb and a droplet that touch start stuck. After each change the Workshop
-says what's wrong, or else "Checking…" and then the par or "No win in 7 bursts or fewer". Painting
-never waits for that. Play, Save and Copy link work only while a par is shown.
+says what's wrong, or else "Checking…" and then the par or "No win in 7 bursts or fewer" (Mirror,
+below, has the one exception). Painting never waits for that. Play, Save and Copy link work only
+while a par is shown.
 
 **Playing.** A made cabin plays like any other, and has a way back to the Workshop.
 
@@ -104,6 +105,38 @@ The finer points:
   or received, earns none of the 45 stars.
 - A change that the browser wouldn't save lasts until a reload, and is saved with the next one that
   works.
+
+## Mirror
+
+Mirror, or F, opens the cabin in play flipped left to right, at its start, and drops the bursts so
+far. The name stays, "Mirrored" shows beside the par, and the vents are numbered in reading order.
+Pressing it again returns to the original, at its start. A reload doesn't remember the mirror. The
+Workshop's two rules hold for mirror images, and so do these:
+
+- Mirroring twice gives back the very cabin that was in play, where a win earns stars as before.
+- Nothing that's done in a mirror image changes the original, or its stars.
+
+A mirror image keeps stars only if it's saved, and they never count toward the 45. Save adds it to
+My cabins as a new cabin. Copy link and the Workshop's "The cabin in play" take it as it's shown.
+Opened from My cabins or a link, it's an ordinary cabin.
+
+Ties still go right before left, so a mirror image can be a different puzzle. The ticket left open
+what follows from that:
+
+- **It has its own par,** which is found by the Workshop's check. Ten of the fifteen change: "4.
+  Raspberry juice" goes from 3 to 6, and "6. The cork" from 4 to 3.
+- **If it has no win in 7 bursts, it isn't opened.** A message says so, and the game goes on as it
+  was. Some made cabins have no win at all in the mirror, and nor has the odd spill.
+- **All of the fifteen can be mirrored.** The image of "14. Second helpings" needs 8 bursts. So that
+  it can be played, saved and sent like the rest, the check allows 8 for that exact drawing, in the
+  Workshop too.
+
+The finer points:
+
+- Each press that flips a cabin gives a new, unsaved image, even if one has been saved before.
+- A received cabin's link stays in the address while it's mirrored, so a reload opens the original.
+- Messages such as "Link copied." appear below the header, and clear of the buttons above the
+  cabin's name.
 
 ## What's proved
 
