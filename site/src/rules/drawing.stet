@@ -109,6 +109,23 @@ fn Drawing.moved(self, left: Int, up: Int) -> Drawing {
 // The cabin alone, as it's played, saved and sent.
 pub fn Drawing.without_margins(self) -> Drawing { @moved(@left_margin(), @top_margin()) }
 
+// Flipped left to right.
+pub fn Drawing.mirrored(self) -> Drawing {
+  claim every from: Square {
+    every to: Square {
+      if to.y == from.y and from.x + to.x == @width() - 1 { result.at(to) == @at(from) }
+    }
+  }
+
+  last_column = @width() - 1
+  var image = Drawing {}
+  for square, symbol in @symbols {
+    image.put(Square { x: last_column - square.x, y: square.y }, symbol)
+  }
+
+  image
+}
+
 // The squares that aren't outside, in reading order.
 pub fn Drawing.squares(self) -> List<Square> {
   claim every square: Square { result.has(square) == @symbols.has(square) }

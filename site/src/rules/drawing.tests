@@ -35,3 +35,15 @@ test "a quick stroke leaves no gaps, and paints nothing off the grid" {
   drawing.paint(Square { x: 6, y: 3 }, Square { x: 0, y: 1 }, :floor)
   expect drawing.text() == "#############\n..\n  ...\n     .."
 }
+
+test "a mirror image keeps the outside that a short row leaves" {
+  expect Drawing.of("#######\n#F.*.@#\n#..####\n####").mirrored().text()
+    == "#######\n#@.*.F#\n####..#\n   ####"
+}
+
+test "mirroring twice gives back a drawing that has no margin" (strokes: List<(u8, u8, Brush)>) {
+  var drawing = Drawing {}
+  for (x, y, brush) in strokes { drawing.put(Square { x: x % 13, y: y % 9 }, brush.symbol) }
+  cabin = drawing.without_margins()
+  expect Drawing.of(cabin.mirrored().text()).mirrored().text() == cabin.text()
+}

@@ -1,17 +1,27 @@
 // The one way in which a drawing, whoever drew it, becomes a level.
 import ./drawing { Drawing }
 import ./faults { faults_of, is_cabin }
-import ./levels { Level }
+import ./levels { Level, levels }
 import ./par { can_be_won, fewest_bursts, is_par }
 
 pub const highest_par = 7
 pub const no_win = "No win in {highest_par} bursts or fewer"
 pub const untitled = "Untitled cabin"
 
+// Each of the fifteen can be played, saved and sent in the mirror, where one of them needs 8
+// bursts.
+const listed_images = levels.map(level => mirror_image(level))
+const highest_listed_image_par = 8
+
+// Only the drawing, since the par doesn't carry over: ties go right before left in the mirror too.
+pub fn mirror_image(level: Level) -> Text { Drawing.of(level.drawing).mirrored().text() }
+
 // It's none if the drawing has a fault or no win. This can take some seconds.
 pub fn level_of(drawing: Drawing) -> Level? {
   claim if result is some(level) {
-    is_cabin(drawing) and level.par <= 7 and is_par(level.start(), level.par)
+    is_cabin(drawing)
+      and (level.par <= 7 or (level.par == 8 and listed_images.has(level.drawing)))
+      and is_par(level.start(), level.par)
   }
 
   // No cabin that could be played is turned away.
@@ -21,7 +31,8 @@ pub fn level_of(drawing: Drawing) -> Level? {
 
   if not faults_of(drawing).is_empty() { return none }
   level = made_level(untitled, drawing.without_margins().text(), highest_par)
-  Level { ..level, par: try fewest_bursts(level.start(), highest_par) }
+  limit = if listed_images.has(level.drawing) { highest_listed_image_par } else { highest_par }
+  Level { ..level, par: try fewest_bursts(level.start(), limit) }
 }
 
 pub fn made_level(name: Str, drawing: Str, par: Size) -> Level {
