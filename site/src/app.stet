@@ -8,6 +8,7 @@ import ./board { Board, Sky }
 import ./cabins { Cabins }
 import ./help { Help }
 import ./keys
+import ./mirror
 import ./my_cabins
 import ./opening { Opening }
 import ./panel { Briefing, Gauges, Tools, Vents }
@@ -43,6 +44,7 @@ fn handle_key(event: KeyEvent) {
     :undo => session.undo()
     :restart => session.restart()
     :hint => session.ask_for_hint()
+    :mirror => mirror.toggle()
     :choose(brush) => workshop.choose(brush)
     :undo_stroke => workshop.take_back()
     :cabins => @popup = :cabins

@@ -9,6 +9,7 @@ pub type Action =
   | undo
   | restart
   | hint
+  | mirror
   | choose(Brush)
   | undo_stroke
   | cabins
@@ -21,6 +22,7 @@ const game_shortcuts: List<Command<Action>> = [
   Command { id: :undo, label: "Undo", keys: "z" },
   Command { id: :restart, label: "Restart", keys: "r" },
   Command { id: :hint, label: "Hint", keys: "h" },
+  Command { id: :mirror, label: "Mirror", keys: "f" },
 ]
 
 const workshop_shortcuts = Brush.all.map(brush => {

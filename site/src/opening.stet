@@ -1,5 +1,5 @@
-// Opens a cabin that comes from outside the page. Its par is found afresh, and never taken on
-// trust.
+// Opens a cabin that comes from outside the page, or from the mirror. Its par is found afresh, and
+// never taken on trust.
 import widgets/dialog { AlertDialog }
 import widgets/toasts
 import ./checker
@@ -16,11 +16,17 @@ pub action open(name: Text, text: Text, origin: Origin, id: Text?) {
   drawing = Drawing.of(text)
   level = await checker.check(drawing) else {
     reason = faults_of(drawing).first()?.words() else "{no_win}."
-    toasts.show("“{name}” can't be played. {reason}", kind: :error, duration: 0s)
+    if origin is :mirrored(_) {
+      toasts.show("“{name}” can't be played in the mirror. {reason}", kind: :error, duration: 10s)
+    } else {
+      toasts.show("“{name}” can't be played. {reason}", kind: :error, duration: 0s)
+    }
+
     return
   }
 
-  session.open(Level { ..level, name }, origin, id: id)
+  lesson = if origin is :mirrored(original) { original.level.lesson } else { level.lesson }
+  session.open(Level { ..level, name, lesson }, origin, id: id)
   workshop.close()
 }
 

@@ -1,5 +1,6 @@
 // What the page tests share.
 import test_tabs { BrowserTab, TestColor, css, open_tab, wait }
+import ./rules/link
 
 // Few frames, so that waiting is quick.
 pub fn open_game() -> BrowserTab {
@@ -140,3 +141,20 @@ pub fn play_saved(tab: BrowserTab, number: Int) {
 pub fn has_toast(tab: BrowserTab, words: Str) -> Bool {
   tab.count(css(".toast"), showing: words) > 0
 }
+
+// The copied link, from its path on.
+pub fn copy_address(tab: BrowserTab) -> Text {
+  tab.click("Copy link")
+  copied = tab.copied() else ""
+  expect copied.starts_with("http") and has_toast(tab, "Link copied.")
+  "/#{copied.cut_text("/#").1 else ""}"
+}
+
+pub fn open_fresh(address: Str) -> BrowserTab {
+  tab = open_tab(address, browser: "friend")
+  tab.set_frame_rate(5)
+  wait(400ms)
+  tab
+}
+
+pub fn address_for(name: Str, drawing: Str) -> Text { "/#{link.fragment_for(name, drawing)}" }

@@ -1,6 +1,7 @@
 // The gauges and the buttons beside the cabin.
 import icons { Icon }
 import ./aim
+import ./mirror
 import ./my_cabins
 import ./rules/game { food_left, is_ring_lost }
 import ./rules/levels { levels }
@@ -14,6 +15,7 @@ pub view Briefing() {
       <small>
         if session.position is some(position) { "Cabin {position + 1} of {levels.size} · " }
         "Par {session.level.par}"
+        if session.origin is :mirrored(_) { " · Mirrored" }
       </small>
       <Offers/>
     </div>
@@ -27,7 +29,7 @@ view Offers() {
   is_safe = session.saved_cabin is not none and not my_cabins.is_unsaved
 
   <div class="offers">
-    if session.origin is :spilled | :received {
+    if session.origin is :spilled | :received | :mirrored(_) {
       <button class="small" disabled={is_safe} on.click={session.save()}>
         <Icon name={icons.save}/>if is_safe { "Saved" } else { "Save" }
       </button>
@@ -39,6 +41,9 @@ view Offers() {
     }
     <button class="small" on.click={sending.copy_link(session.name, session.level.drawing)}>
       <Icon name={icons.link}/>"Copy link"
+    </button>
+    <button class="small" on.click={mirror.toggle()}>
+      <Icon name={icons.flip_horizontal_2}/>"Mirror"
     </button>
   </div>
 }

@@ -47,7 +47,7 @@ view Victory(on.choose_cabin) {
         </button>
       } else if is_last {
         <button class="primary" autofocus on.click={on.choose_cabin()}>"See your stars"</button>
-      } else if session.origin == :received {
+      } else if session.origin is :received | :mirrored(_) {
         <button class="primary" autofocus on.click={on.choose_cabin()}>"More cabins"</button>
       } else if session.origin == :made {
         <button class="primary" autofocus on.click={workshop.open()}>"To the Workshop"</button>

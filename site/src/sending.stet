@@ -48,14 +48,16 @@ pub view UncopiedLink() {
 }
 
 // The link stays in the address only until its cabin is left or saved, so that a reload opens that
-// cabin again until then, and afterward doesn't.
+// cabin again until then, and afterward doesn't. Looking in the mirror isn't leaving.
 task follow_link {
   run while router.fragment().starts_with(link.prefix)
   restart on router.fragment()
 
   receive(router.fragment())
   await until not opening.open.running
-  await until session.origin != :received or session.saved_id is not none or workshop.is_open
+  await until session.original.origin != :received
+    or session.original.saved_id is not none
+    or workshop.is_open
   router.replace("/")
 }
 

@@ -1,27 +1,10 @@
-import test_tabs { BrowserTab, becomes_true, css, open_tab, wait }
+import test_tabs { becomes_true, css, wait }
 import ./pages {
-  corridor, drawn_rows, gauges, has_toast, heading, open_cabin, open_game, open_workshop,
-  paste_drawing, run_vents, save_new, saved_cabins,
+  address_for, copy_address, corridor, drawn_rows, gauges, has_toast, heading, open_cabin,
+  open_fresh, open_game, open_workshop, paste_drawing, run_vents, save_new, saved_cabins,
 }
 
 with test_tabs
-
-// The copied link, from its path on.
-fn copy_address(tab: BrowserTab) -> Text {
-  tab.click("Copy link")
-  copied = tab.copied() else ""
-  expect copied.starts_with("http") and has_toast(tab, "Link copied.")
-  "/#{copied.cut_text("/#").1 else ""}"
-}
-
-fn open_fresh(address: Str) -> BrowserTab {
-  tab = open_tab(address, browser: "friend")
-  tab.set_frame_rate(5)
-  wait(400ms)
-  tab
-}
-
-fn address_for(name: Str, drawing: Str) -> Text { "/#{link.fragment_for(name, drawing)}" }
 
 test "a link opens its cabin in a fresh browser, and nothing is saved until Save is pressed" {
   set_time_limit(120s)

@@ -24,7 +24,10 @@ const searches_per_pause = 16
 pub data Playback { vent: Int, before: Scene, after: Scene, began: MonotonicTime }
 
 // Where the level in play came from. Only the fifteen are `listed`.
-pub type Origin = listed | spilled | made | received
+pub type Origin = listed | spilled | made | received | mirrored(Original)
+
+// All that's needed to go back from a mirror image to the very cabin that was flipped.
+pub data Original { level: Level, origin: Origin, saved_id: Text? }
 
 live saved = storage.slot("progress", Progress {})
 pub live progress = @saved.value
@@ -51,6 +54,12 @@ pub live saved_cabin: SavedCabin? = if @saved_id is some(id) {
   none
 }
 
+// The cabin in play, or the one that it's the mirror image of.
+pub live original = match @origin {
+  :mirrored(flipped) => flipped
+  else => Original { level: @level, origin: @origin, saved_id: @saved_id }
+}
+
 // A saved cabin can be renamed while it's in play.
 pub live name: Text = @saved_cabin?.name else @level.name
 
@@ -64,6 +73,11 @@ pub live is_waiting = @playback is none and not @is_spilling and @game.outcome()
 
 // The game in play is always this level's, with this level's limit.
 tested claim @game.burst_limit == @level.par + 2 and @game.scenes[0] == @level.start()
+
+// A mirror image's wins have no way to reach its original's stars.
+tested claim if @origin is :mirrored(_) {
+  @position is none and (@saved_id is none or @saved_id != @original.saved_id)
+}
 
 // A playback shows a step of the very burst that the game ran last.
 tested claim if @playback is some(step) {

@@ -1,0 +1,189 @@
+import test_tabs { BrowserTab, becomes_true, css, wait }
+import ./pages {
+  address_for, caption, copy_address, corridor, drawn_rows, finish_burst, gauges, has_toast,
+  heading, open_cabin, open_fresh, open_game, open_workshop, play_saved, run_vents, save_new,
+  saved_cabins, verdict,
+}
+import ./rules/link
+
+with test_tabs
+
+const tea = "#######\n#F.*.@#\n#..####\n####"
+
+fn press_mirror(tab: BrowserTab) {
+  tab.click("Mirror")
+  wait(400ms)
+}
+
+fn press_keys(tab: BrowserTab, keys: Str) {
+  for key in keys.chars {
+    tab.press("{key}")
+    wait(400ms)
+  }
+
+  finish_burst()
+}
+
+fn stars_on_card(tab: BrowserTab) -> Int { tab.count(css(".result .earned")) }
+
+// The rows of the cabin in play, as its link has them.
+fn rows_in_play(tab: BrowserTab) -> List<Text> {
+  (_, drawing) = link.unpack(copy_address(tab)[2..]) else panic("the page reads its own links")
+  drawing.lines().map(row => Text(row))
+}
+
+test "a mirror image is won for three stars, which aren't kept, and a reload forgets it" {
+  tab = open_game()
+  press_mirror(tab)
+  expect heading(tab) == ["Par 2 · Mirrored", "Good morning"]
+  expect tab.has_text(css(".briefing p"), "Breakfast is loose!")
+  expect rows_in_play(tab)[3] == "#.@...*..F#"
+  expect drawn_rows(tab, 11, 7) == ["......*..", "....*...o", ".@...*...", "...*.....", ".......o."]
+  run_vents(tab, ["Filter 1", "Filter 1"])
+  expect stars_on_card(tab) == 3 and saved_cabins(tab) == [] and tab.stored_keys(:local) == []
+  tab.click("More cabins")
+  expect tab.is_visible("0 of 45 stars")
+  tab.reload()
+  expect heading(tab) == ["Cabin 1 of 15 · Par 2", "Good morning"]
+}
+
+test "F mirrors the cabin, and its vents are numbered afresh" {
+  tab = open_game()
+  open_cabin(tab, "3. Round the table")
+  expect tab.texts(css(".vent span")) == ["Fan", "Filter", "Fan"]
+  press_keys(tab, "f")
+  expect tab.texts(css(".vent span")) == ["Fan", "Fan", "Filter"]
+  expect rows_in_play(tab)[5] == "##V*.*..F##"
+  press_keys(tab, "233")
+  expect stars_on_card(tab) == 3
+  press_keys(tab, "f")
+  expect heading(tab)[0] == "Cabin 3 of 15 · Par 3" and stars_on_card(tab) == 0
+}
+
+test "each press drops the bursts, and the second gives back a cabin that earns stars" {
+  tab = open_game()
+  open_cabin(tab, "2. Mind the ring")
+  for line in ["Par 3 · Mirrored", "Cabin 2 of 15 · Par 3"] {
+    tab.click("Fan 2")
+    expect gauges(tab)[0] == "4"
+    press_mirror(tab)
+    expect heading(tab)[0] == line and gauges(tab)[0] == "5" and tab.is_disabled("Undo")
+  }
+
+  expect rows_in_play(tab)[2] == "#F...#....#"
+  press_keys(tab, "211")
+  tab.click("Cabins")
+  expect tab.is_visible("3 of 45 stars") and tab.count(css(".cabins li:nth-child(2) .earned")) == 3
+}
+
+test "the Workshop takes the image as it's shown, and saves it apart from the original" {
+  tab = open_game()
+  save_new(tab, "Tea", tea)
+  play_saved(tab, 1)
+  press_mirror(tab)
+  open_workshop(tab)
+  tab.click(css(".starts button", showing: "The cabin in play"))
+  expect tab.value("As text") == "#######\n#@.*.F#\n####..#\n   ####" and verdict(tab) == "Par 1"
+  tab.click("Save")
+  play_saved(tab, 1)
+  expect rows_in_play(tab).join("\n") == tea and saved_cabins(tab).size == 2
+}
+
+test "a saved image is a new cabin with its own stars, even if it looks just like the original" {
+  tab = open_game()
+  save_new(tab, "Tea", each(tea, "###\n#F#\n#*#\n#.#\n#.#\n#@#\n###"))
+  play_saved(tab, 1)
+  press_mirror(tab)
+  press_keys(tab, "1")
+  expect saved_cabins(tab) == ["Tea Par 1, 0 stars"]
+  tab.click("Save")
+  expect saved_cabins(tab) == ["Tea Par 1, 0 stars", "Tea Par 1, 3 stars"]
+  expect tab.is_disabled("Saved") and heading(tab) == ["Par 1 · Mirrored", "Tea"]
+  press_keys(tab, "f1")
+  expect saved_cabins(tab) == ["Tea Par 1, 3 stars", "Tea Par 1, 3 stars"]
+  expect tab.is_visible("Workshop")
+  play_saved(tab, 2)
+  expect heading(tab) == ["Par 1", "Tea"]
+}
+
+test "an image's link opens an ordinary cabin" {
+  tab = open_game()
+  open_cabin(tab, "5. End on")
+  press_mirror(tab)
+  friend = open_fresh(copy_address(tab))
+  expect heading(friend) == ["Par 3", "End on"] and rows_in_play(friend)[3] == "#..o..=..F#"
+  press_keys(friend, "122")
+  expect stars_on_card(friend) == 3
+}
+
+test "an image has its own par and limit, with forecasts, hints, Undo and Restart" {
+  tab = open_game()
+  open_cabin(tab, "4. Raspberry juice")
+  press_mirror(tab)
+  tab.hover("Fan 1")
+  expect caption(tab).starts_with("Fan 1 would move")
+  for (key, left) in [("1", "7"), ("z", "8"), ("1", "7"), ("r", "8"), ("h", "8")] {
+    tab.press(key)
+    expect heading(tab)[0] == "Par 6 · Mirrored" and gauges(tab)[0] == left
+  }
+
+  wait(400ms)
+  expect caption(tab).ends_with("You can win in 6 more bursts.")
+}
+
+test "the image that needs eight bursts can be played, saved and sent" {
+  set_time_limit(120s)
+  tab = open_game()
+  open_cabin(tab, "14. Second helpings")
+  press_mirror(tab)
+  expect heading(tab)[0] == "Par 8 · Mirrored" and gauges(tab)[0] == "10"
+  expect heading(open_fresh(copy_address(tab))) == ["Par 8", "Second helpings"]
+  tab.click("Save")
+  play_saved(tab, 1)
+  expect heading(tab) == ["Par 8", "Second helpings"]
+}
+
+test "an image with no win isn't opened, and the game goes on as it was" {
+  tab = open_fresh(address_for("Tea", "######\n#.*.@#\n#..#.#\n#..F.#\n######"))
+  press_keys(tab, "1f")
+  expect has_toast(tab, "“Tea” can't be played in the mirror. No win in 7 bursts or fewer.")
+  expect heading(tab) == ["Par 1", "Tea"] and stars_on_card(tab) == 3
+}
+
+test "a received cabin keeps its link in the mirror, even once the image is saved" {
+  address = address_for("Tea", corridor)
+  tab = open_fresh(address)
+  press_mirror(tab)
+  tab.click("Save")
+  press_mirror(tab)
+  expect tab.address() == address and not tab.is_disabled("Save")
+  press_mirror(tab)
+  tab.reload()
+  wait(400ms)
+  expect heading(tab) == ["Par 1", "Tea"] and rows_in_play(tab).join("\n") == corridor
+}
+
+test "a spill comes back from the mirror as the same spill" {
+  set_time_limit(120s)
+  tab = open_game()
+  tab.click("Cabins")
+  tab.click(css(".surprise"))
+  expect becomes_true(10s, () => heading(tab)[1] == "Surprise spill")
+  (line, rows) = (heading(tab)[0], rows_in_play(tab))
+  press_mirror(tab)
+  expect heading(tab)[0].ends_with("Mirrored") and rows_in_play(tab) != rows
+  press_mirror(tab)
+  expect heading(tab) == [line, "Surprise spill"] and rows_in_play(tab) == rows
+}
+
+test "choosing a cabin leaves the mirror, and F does nothing in the Workshop" {
+  tab = open_game()
+  press_mirror(tab)
+  open_cabin(tab, "6. The cork")
+  open_workshop(tab)
+  press_keys(tab, "f")
+  tab.click("Back to the game")
+  expect heading(tab) == ["Cabin 6 of 15 · Par 4", "The cork"]
+  press_mirror(tab)
+  expect heading(tab) == ["Par 3 · Mirrored", "The cork"]
+}
