@@ -102,13 +102,19 @@ h1 span {
   color: var(--soft);
 }
 
+/* Save comes and goes at the far end, so that Mirror stays put for a second press. */
+
 .topline,
 .offers {
   display: flex;
   flex-wrap: wrap;
   align-items: center;
-  justify-content: space-between;
   gap: 0.3rem;
+}
+
+.offers {
+  width: 100%;
+  margin-bottom: 0.15rem;
 }
 
 .offers button {
@@ -393,7 +399,8 @@ button.hinted {
   70% { scale: 1.3; }
 }
 
-/* Fields, and the toasts, which keep clear of the game's buttons and of a wide dialog's Close. */
+/* Fields, and the toasts, which keep clear of the header, the game's buttons and a dialog's Close.
+   They start past the column of buttons, and pile up downward. */
 
 input,
 textarea {
@@ -401,8 +408,8 @@ textarea {
 }
 
 .toasts {
-  --toasts-inset: 0.5rem 0 auto;
-  width: min(24rem, 100vw - 1rem);
+  --toasts-inset: 6rem 0.5rem auto 22rem;
+  width: min(24rem, 100vw - 22.5rem);
   margin-inline: auto;
 }
 
@@ -687,7 +694,7 @@ svg.outline {
     grid-template:
       "briefing" auto
       "gauges" auto
-      "stage" minmax(min(66vw, 40dvh), 1fr)
+      "stage" minmax(min(66vw - 1.75rem, 40dvh), 1fr)
       "caption" 3.1rem
       "controls" auto
       / minmax(0, 1fr);
@@ -697,6 +704,11 @@ svg.outline {
   .briefing h2 {
     margin: 0 0 0.2rem;
     font-size: 1.35rem;
+  }
+
+  .toasts {
+    --toasts-inset: 9.5rem 0 auto;
+    width: min(24rem, 100vw - 1rem);
   }
 
   .briefing p,
@@ -792,6 +804,16 @@ svg.outline {
 
   .game > main {
     row-gap: 0.4rem;
+  }
+
+  .briefing h2 {
+    margin-block: 0 0.2rem;
+    font-size: 1.35rem;
+  }
+
+  .gauges {
+    row-gap: 0.3rem;
+    padding-block: 0.55rem;
   }
 }
 

@@ -29,6 +29,12 @@ view Offers() {
   is_safe = session.saved_cabin is not none and not my_cabins.is_unsaved
 
   <div class="offers">
+    <button class="small" on.click={sending.copy_link(session.name, session.level.drawing)}>
+      <Icon name={icons.link}/>"Copy link"
+    </button>
+    <button class="small" on.click={mirror.toggle()}>
+      <Icon name={icons.flip_vertical_2}/>"Mirror"
+    </button>
     if session.origin is :spilled | :received | :mirrored(_) {
       <button class="small" disabled={is_safe} on.click={session.save()}>
         <Icon name={icons.save}/>if is_safe { "Saved" } else { "Save" }
@@ -39,12 +45,6 @@ view Offers() {
         <Icon name={icons.hammer}/>"Workshop"
       </button>
     }
-    <button class="small" on.click={sending.copy_link(session.name, session.level.drawing)}>
-      <Icon name={icons.link}/>"Copy link"
-    </button>
-    <button class="small" on.click={mirror.toggle()}>
-      <Icon name={icons.flip_horizontal_2}/>"Mirror"
-    </button>
   </div>
 }
 
