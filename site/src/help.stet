@@ -93,6 +93,11 @@ pub view Help(on.close) {
       "Point at a vent, or tap it once, to see what it would do. "
       "Undoing and hints are free, and a win at par earns three stars."
     </p>
+    <p>
+      "Mirror flips the cabin left to right and starts it afresh, and a second press goes back. "
+      "Ties still go right before left, so the par may change, and a few cabins have no win that way "
+      "round. A mirror image keeps stars only if you save it, and they don't count toward the 45."
+    </p>
     <h3 class="part">"Make your own in the Workshop"</h3>
     <div class="topics">
       for topic in workshop_topics { <div><h4>{topic.title}</h4><p>{topic.words}</p></div> }

@@ -45,3 +45,10 @@ test "How to play explains the Workshop, and lists its keys while it's open" {
   expect tab.texts(css(".topics h4")) == ["Draw", "Check and play", "Keep", "Send"]
   expect tab.has_text(css(".shortcuts"), "Droplet") and not tab.has_text(css(".shortcuts"), "Hint")
 }
+
+test "How to play explains Mirror, and lists its key" {
+  tab = open_game()
+  tab.press("?")
+  expect tab.has_text(css(".help"), "Mirror flips the cabin left to right")
+  expect tab.has_text(css(".shortcuts"), "Mirror")
+}
