@@ -32,7 +32,7 @@ pub proof fn par_can_be_played(game: Game, par: Int, next: Scene) {
 pub fn fewest_bursts(start: Scene, limit: Size) -> Size? {
   claim match result {
     some(par) => par <= limit and is_par(start, par)
-    none => not can_be_won(start, limit)
+    none => every bursts in 0..=limit { not can_be_won(start, bursts) }
   }
 
   if is_ring_lost(start) { return none }
@@ -40,6 +40,7 @@ pub fn fewest_bursts(start: Scene, limit: Size) -> Size? {
   var reached: List<Scene> = [start]
   for spent in 0..limit {
     invariant every scene in reached { identical(scene.cabin, start.cabin) and is_open(scene) }
+    invariant every fewer in 0..spent { not can_be_won(start, fewer) }
     invariant every total: Int {
       if total >= spent {
         can_be_won(start, total) == any_can_be_won(reached, total - spent)
