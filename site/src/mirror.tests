@@ -187,3 +187,17 @@ test "choosing a cabin leaves the mirror, and F does nothing in the Workshop" {
   press_mirror(tab)
   expect heading(tab) == ["Par 3 · Mirrored", "The cork"]
 }
+
+test "Escape during the check keeps the game, and Mirror keeps the focus either way" {
+  tab = open_game()
+  tab.press("1")
+  tab.focus("Mirror")
+  for key in ["enter", "escape"] { tab.press(key) }
+  wait(400ms)
+  expect heading(tab)[0] == "Cabin 1 of 15 · Par 2" and gauges(tab)[0] == "3"
+  for line in ["Par 2 · Mirrored", "Cabin 1 of 15 · Par 2"] {
+    tab.press("enter")
+    wait(400ms)
+    expect heading(tab)[0] == line and tab.is_focused("Mirror")
+  }
+}
