@@ -126,13 +126,15 @@ what follows from that:
 - **It has its own par,** which is found by the Workshop's check. Ten of the fifteen change: "4.
   Raspberry juice" goes from 3 to 6, and "6. The cork" from 4 to 3.
 - **If it has no win in 7 bursts, it isn't opened.** A message says so, and the game goes on as it
-  was. Some made cabins have no win at all in the mirror, and nor has the odd spill.
+  was. That happens to some made cabins, and to about one spill in eighty.
 - **All of the fifteen can be mirrored.** The image of "14. Second helpings" needs 8 bursts. So that
   it can be played, saved and sent like the rest, the check allows 8 for that exact drawing, in the
-  Workshop too.
+  Workshop too. That check is the slowest, at about four seconds on a desktop, and a hint there can
+  take ten. The other fourteen flip in under a second.
 
 The finer points:
 
+- Escape or Cancel during the check leaves the game as it was. Going back needs no check.
 - Each press that flips a cabin gives a new, unsaved image, even if one has been saved before.
 - A received cabin's link stays in the address while it's mirrored, so a reload opens the original.
 - Messages such as "Link copied." appear below the header, and clear of the buttons above the
@@ -190,7 +192,8 @@ Of the Workshop:
 - **A made cabin can be won in its par, and in no fewer.** `level_of` gives a level only for a
   drawing that keeps the rules under Checking, and turns such a drawing away only if it has no win
   in 7 bursts. The game never refuses a burst of a quickest win (made.stet, par.stet). This is about
-  the level's text as the game reads it. Writing that text from the drawing is only tested.
+  the level's text as the game reads it. Writing that text from the drawing is only tested. No par
+  is over 7, except that the mirror image of one of the fifteen may have 8.
 - A drawing is said to have no fault exactly when it keeps those rules (faults.stet). Which reason
   is given is only tested.
 - **Saving, renaming, deleting or winning one saved cabin changes no other.** There are never more
@@ -200,6 +203,12 @@ Of the Workshop:
 - Opening a link writes nothing to storage, and a cabin is deleted only after a question has been
   answered yes (sending.stet, app.stet).
 - A stroke paints nothing but its brush, and nothing off the grid (drawing.stet).
+
+Of Mirror:
+
+- Flipping a drawing puts each square in the same row, as far from the right edge as it was from the
+  left, and adds nothing (drawing.stet). The image's par comes from `level_of`, as above.
+- Pressing Mirror writes nothing to storage (mirror.stet).
 
 ## What's only tested
 
@@ -218,9 +227,12 @@ proved:
   release. Examples check that the page forecasts the vent that's aimed at.
 - That a win is saved under the right cabin's name, with the bursts that it took, and beside the
   results that were there, even with two tabs open, and that the stars are added up rightly.
-- That the page gets each drawn, saved or received level from `level_of`, and never shows an old par
-  for a new drawing. The list of My cabins shows the par that was saved.
+- That the page gets each drawn, saved, received or mirrored level from `level_of`, and never shows
+  an old par for a new drawing. The list of My cabins shows the par that was saved.
 - That a made cabin's wins stay out of the 45 stars, even under the name of one of the fifteen.
+- That mirroring twice gives back the same cabin, and that a mirror image's wins and saves leave the
+  original alone. A `tested claim` in session.stet checks that an image never has the original's
+  place or id. That all of the fifteen can be mirrored is tested by trying each.
 - Reading a drawing from text, which squares a stroke crosses, Undo in the Workshop, and that a link
   gives back its name and cabin and can't be read once it's cut short.
 - All else that the page shows and does: the gauges, the captions, the mouse, keys and touch, and
@@ -237,9 +249,10 @@ The sounds are played in the tests, but nothing checks how they sound, or how th
 
 site/src/rules/ has the rules, with no vars or views, and site/src/art/ draws them. In site/src/,
 session.stet and aim.stet hold the state of play, workshop.stet the draft, and my_cabins.stet what's
-saved. opening.stet and sending.stet bring cabins in and out, and most of the rest are views. To add
-a cabin, draw it in rules/levels.stet, and the tests will check its par. rules/hauling.stet has no
-code: it says where a clump has to go, and rules/clumps.stet is proved against it.
+saved. opening.stet and sending.stet bring cabins in and out, mirror.stet flips them, and most of
+the rest are views. To add a cabin, draw it in rules/levels.stet and put its mirror image's par in
+rules/made.tests, and the tests will check both pars. rules/hauling.stet has no code: it says where
+a clump has to go, and rules/clumps.stet is proved against it.
 
 The page uses Stet's look, icons, dialog, shortcuts and toasts, and extra/undo in the Workshop. It
 leaves these:
