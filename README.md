@@ -142,73 +142,80 @@ The finer points:
 
 ## What's proved
 
-These hold for any cabin and any run of bursts. The claims are in site/src/rules/. They say nothing
-of a call that panics, as one would with a coordinate near 2^63 or a vent that isn't there, or of
-one that never ends.
+These hold for any cabin and any run of bursts. The files named are in site/src/rules/ or site/src/.
+Three gaps apply to them all:
 
-Of the step that the game runs (`Scene.step`, and the files named):
+- The proofs are about the rules, and not the screen. That a click or a key reaches the right vent
+  or cabin, and that the page shows and stores the rules' answer, is only tested. REVIEWS.md has
+  cases where it doesn't.
+- Turning a drawing into text, and text into a cabin, is only tested. Every cabin goes through that
+  on its way to being played.
+- They say nothing of code that stops with an error, as it would for a vent that isn't there, or
+  that never ends.
 
-- **The air takes the shortest open route.** Its distances are exact, and it reaches every square
-  that walls and clumps leave connected to the vent. If a clump covers the vent, nothing moves
-  (air.stet, clumps.stet).
-- **A loose piece only steps to a square that's one nearer the vent,** and it passes over a nearer
-  square, or waits, only if another piece has that square once the loose pieces have moved. Ties go
-  up, right, down, left. Of two pieces that want one square, the first in reading order has first
-  choice (drift.stet).
+In each step of a burst (scene.stet, and the files named):
+
+- **The air takes the shortest open route.** It reaches every square that walls and clumps leave
+  connected to the vent. If a clump covers the vent, nothing moves (air.stet, clumps.stet).
+- **A loose piece only steps to a square that's one nearer the vent.** It takes the first free way
+  of up, right, down and left, and waits only if other pieces have every nearer square. Of two
+  pieces that want one square, the first in reading order has first choice (drift.stet).
 - **A clump moves one square, in the first way that it's pulled and its whole shape fits,** and
-  stays if there's no such way. The clumps take their turns in the order that the rules give. One
-  that's pulled only into walls stays, and just those are called wedged (hauling.stet, clumps.stet).
+  stays if there's no such way. Clumps take their turns in the order that the rules give. A clump is
+  called wedged exactly when it's pulled only into walls (hauling.stet, clumps.stet).
 - **A clump keeps its exact shape,** and never comes apart. It may gain pieces, and it goes into a
   filter whole (clumps.stet, game.stet).
-- A crumb and a droplet that touch at the end of a step are in one clump, or in one filter. Pieces
-  and clumps join only through such touches, and the ring is never in a clump (sticking.stet,
-  settling.stet).
-- A piece goes into a filter only if it, or the clump that it's in once things have stuck, is over
-  that filter. So the ring is lost only by landing on one. Nothing is left floating over a filter
-  (filters.stet, settling.stet).
+- A crumb and a droplet that touch at the end of a step are in one clump, or in one filter. Nothing
+  sticks in any other way, and the ring is never in a clump (sticking.stet, settling.stet).
+- A piece goes into a filter only if it, or part of its clump, is over that filter. So the ring is
+  lost only by landing on one. Nothing is left floating over a filter (filters.stet, settling.stet).
 
-Of a game:
+In a game:
 
 - **Every original piece is in the cabin or counted in a filter,** whatever is run or undone. None
   changes kind, leaves a filter, floats off the cabin's floor or shares a square. The counts of
   what's afloat and what's in each filter add up to all the pieces (scene.stet, game.stet).
-- It opens with each piece where the plan has it, and with nothing stuck or swallowed except as at
-  the end of a step (scene.stet).
-- A burst is three steps. The one that the game and the solver run ends in the same scene as the one
-  that's worked out for the forecast and the playback (scene.stet).
-- A level's game has a limit of par plus two. No run, Undo or Restart changes that limit or the
-  opening scene, and the limit is never passed (levels.stet, game.stet).
-- The game is won exactly when the ring is afloat and nothing else is, and otherwise lost when the
-  ring is in a filter or the bursts have run out. A burst is refused exactly when the game is over
-  or it would end with every piece as it was. Then nothing changes, and the refusal gives the right
-  reason. Undo takes back just the last burst, and Restart all of them (game.stet).
-- `Progress.record` keeps the better result for a cabin, and changes no other cabin's. A win earns
-  three stars at par, two at one over and one at two over (progress.stet). The page records a
-  result only once a game has been won. Its only other writes to storage are for the sound's switch,
-  the draft and My cabins (session.stet, my_cabins.stet, app.stet). What it writes is only tested.
+- Each piece starts on the square that the cabin gives it, and starts stuck only if a crumb and a
+  droplet touch (scene.stet).
+- A burst is three steps, and ends the same way in the game, the hints, the forecast and the
+  animation (scene.stet).
+- The limit is par plus two, and is never passed. No burst, Undo or Restart changes the limit or
+  where the pieces started (levels.stet, game.stet).
+- The game is won exactly when the ring is afloat and nothing else is. Otherwise it's lost when the
+  ring is in a filter or the bursts have run out (game.stet).
+- A burst is refused exactly when the game is over or it would leave every piece as it was. Then
+  nothing changes, and the right one of those two reasons is given. Undo takes back just the last
+  burst, and Restart all of them (game.stet).
+- A win earns three stars at par, two at one over and one at two over. Recording it keeps the better
+  result for that cabin, and changes no other cabin's (progress.stet).
+- A result is recorded only for a game that has been won. The page stores nothing else but the
+  sound's switch, the draft and My cabins (session.stet, my_cabins.stet, app.stet).
 
-Of the Workshop:
+In the Workshop:
 
-- **A made cabin can be won in its par, and in no fewer.** `level_of` gives a level only for a
-  drawing that keeps the rules under Checking, and turns such a drawing away only if it has no win
-  in 7 bursts. The game never refuses a burst of a quickest win (made.stet, par.stet). This is about
-  the level's text as the game reads it. Writing that text from the drawing is only tested. No par
-  is over 7, except that the mirror image of one of the fifteen may have 8.
-- A drawing is said to have no fault exactly when it keeps those rules (faults.stet). Which reason
-  is given is only tested.
+- **The par that the check finds can be won, and no fewer bursts will do.** The game never refuses a
+  burst of a quickest win (made.stet, par.stet).
+- The check passes only a drawing that keeps the rules under Checking, and turns such a drawing away
+  only if it has no win in 7 bursts. No par is over 7, except that the mirror image of one of the
+  fifteen may have 8 (made.stet).
+- A drawing is said to have something wrong exactly when it breaks those rules (faults.stet). Which
+  reason is given is only tested.
 - **Saving, renaming, deleting or winning one saved cabin changes no other.** There are never more
-  than 30, and a save is refused exactly when it would add a 31st. A save keeps the stars just if
-  the drawing is the same, and a rename always does. A win counts only for a cabin that still has
-  the drawing that was played (shelf.stet). That the page names the right cabin is only tested.
-- Opening a link writes nothing to storage, and a cabin is deleted only after a question has been
-  answered yes (sending.stet, app.stet).
+  than 30, and a save is refused for lack of room exactly when it would add a 31st (shelf.stet).
+- Saving an edit keeps the cabin's stars exactly when its drawing is the same, and a rename always
+  does. A win counts only if the saved cabin still has the drawing that was played (shelf.stet).
+- Opening a link stores nothing, and a cabin is deleted only after a question has been answered yes
+  (sending.stet, app.stet).
 - A stroke paints nothing but its brush, and nothing off the grid (drawing.stet).
 
-Of Mirror:
+In the mirror:
 
 - Flipping a drawing puts each square in the same row, as far from the right edge as it was from the
-  left, and adds nothing (drawing.stet). The image's par comes from `level_of`, as above.
-- Pressing Mirror writes nothing to storage (mirror.stet).
+  left, and adds nothing (drawing.stet).
+- Pressing Mirror stores nothing (mirror.stet).
+- The rest is only tested: that Mirror opens that flipped drawing, with the par that the check finds
+  for it, that mirroring twice gives back the original, and that an image's wins and saves leave the
+  original alone.
 
 ## What's only tested
 
@@ -227,8 +234,8 @@ proved:
   release. Examples check that the page forecasts the vent that's aimed at.
 - That a win is saved under the right cabin's name, with the bursts that it took, and beside the
   results that were there, even with two tabs open, and that the stars are added up rightly.
-- That the page gets each drawn, saved, received or mirrored level from `level_of`, and never shows
-  an old par for a new drawing. The list of My cabins shows the par that was saved.
+- That the page gets each drawn, saved, received or mirrored cabin's par from the check, and never
+  shows an old par for a new drawing. The list of My cabins shows the par that was saved.
 - That a made cabin's wins stay out of the 45 stars, even under the name of one of the fifteen.
 - That mirroring twice gives back the same cabin, and that a mirror image's wins and saves leave the
   original alone. A `tested claim` in session.stet checks that an image never has the original's
