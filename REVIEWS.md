@@ -84,3 +84,91 @@ The first four are gaps that README.md names.
 - Messages against the header and the buttons, in 17 windows from 280 to 2560 pixels wide.
 
 Not tried: other browsers, a real phone, a screen reader, and how the sounds sound.
+
+## 2027-01-09, at f693546 (a second look at the same code)
+
+Two more bugs, both small and both in the Workshop's editing. Its Undo takes back either. Each was
+seen on the built site, in Chromium.
+
+### Bugs, worst first
+
+**1. Ctrl+Z after a paste and a stroke garbles the draft.** Open the Workshop on the empty hull.
+Select all of "As text", and paste this over it.
+
+    #######
+    #F.*.@#
+    #..####
+    ####
+
+Paint a wall at row 3, column 3, which leaves "Par 1". Press Ctrl+Z.
+
+- Right: the stroke is taken back, or nothing happens, as when nothing has been pasted. No undo
+  should make a drawing that there never was.
+- Seen: the stroke stays, and the whole empty hull is joined to the end of the last row. The draft
+  is now 12 rows, is stored that way, and gets "It's 16 squares wide, and the most is 13." The focus
+  jumps from the grid to the text, so Z, pressed next to put it right, types a "z" there.
+
+**2. One click of the Outside brush can erase a second square.** Paste this, which is too wide by
+one stray wall.
+
+     #############
+    ##F.*......@.#
+     #...........#
+     #############
+
+Choose Outside and click the stray wall, at row 2, column 1. Let the mouse move by a pixel while
+its button is down.
+
+- Right: only the stray wall goes, and it says "Par 1", as it does if the mouse is quite still. The
+  pointer never left that square.
+- Seen: the cabin jumps a column left, and loses the wall beside its filter too: "Row 2, column 2 is
+  open to the outside". Dragging Outside along the top row of a cabin that's 10 tall likewise took
+  a square from the row below.
+
+The last review's bug 1 also reaches vents that touch only at a corner. In `#######`, `#*.F..#`,
+`#...V@#`, `#######`, pointing at Fan 2's number says "Careful! Filter 1 would lose the ring."
+
+### For the owner to decide
+
+- **A look at the Workshop drops a received cabin's link.** Open a link, open the Workshop, press
+  "Back to the game", and reload. The cabin is gone, though it was still in play. README.md keeps
+  the link "until its cabin is saved or left".
+- **Another tab can end Undo early.** Replace an unsaved draft by "An empty hull", and type in the
+  Name field of a second tab. Undo in the first is now off, and that draft is gone for good.
+  README.md says that Undo brings it back "until the page is reloaded".
+- **A made cabin that's saved just after a win gets no stars.** Play a new draft, win, and press "To
+  the Workshop" and Save. A spill, a received cabin or a mirror image keeps that win.
+- **If My cabins can't be read, the page says "None yet", with no warning.** This took cutting the
+  stored text short by hand. The next Save starts a new list, and the old text is kept only under
+  the storage key `cabins.unread`.
+- **Following a link in the tab that already has it does nothing.** The cabin stays won or
+  mirrored, though README.md says that a link opens it at its start. A reload does.
+- **A renamed draft is played and sent under its old name.** Save "Tea", type "Coffee" as its name,
+  and press Play. The page says "Tea", and so does the link that's copied there.
+- **Hints can be slower than the last review found.** A search for a bad case gave 24 seconds, after
+  Fan 3 in this cabin. It found none that takes minutes.
+
+       ############
+      #.o.#..*....#
+      #.Fo...#...V#
+      #.#.*.#....@#
+      ##..........#
+      #....*......#
+      #*#.**..#.*V#
+      #Vo........##
+       ############
+
+### Tried, with no fault found
+
+- 4,189 hints partway through 739 random received cabins of par 2 to 5, against a separate model of
+  the rules. About half were "Undo N bursts". The pars of 25 spills, against the same model.
+- About 2,900 random clicks, taps, keys, links and reloads, on a desktop and a phone's screen. There
+  was no error, no saved cabin or star was lost, and no made cabin earned any of the 45.
+- Storage blocked by the browser's own setting, a site on plain HTTP, and going Back to the page
+  after another tab had saved. A link that arrives during "Delete?", and a cabin that's deleted in
+  one tab while it's being renamed in another.
+- Caps Lock, the number pad, digits typed with Shift, an input method in the Name field, typing in
+  the middle of the text, a dialog opened in mid-stroke, and 131 steps of Undo.
+- Links with a query, a stray last character, control characters in the name, or a huge margin.
+
+Not tried: other browsers, a real phone, a screen reader, and how the sounds sound.
