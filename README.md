@@ -6,10 +6,12 @@ There are fifteen cabins, endless surprise spills, and a Workshop in which to ma
 your own. Mirror plays a cabin the other way round.
 
 Point at a vent to see what it would do, and click to run it. With a finger, tap once to see and
-again to run: a tap runs only the vent whose forecast is showing. There's no forecast while a burst
-is being shown or a spill is being made. Undo and hints are free. The keys are 1 to 4 for the vents,
-Z to undo, R to restart, H for a hint, F for the mirror, C for the cabins, M for the sound and ? for
-help. Stars are saved in the browser.
+again to run: a tap runs only the vent whose forecast is showing. A vent's number picks that vent,
+even where it overhangs another, and so does the rest of its square. A little way off picks the
+nearest. There's no forecast while a burst is being shown or a spill is being made.
+
+Undo and hints are free. The keys are 1 to 4 for the vents, Z to undo, R to restart, H for a hint, F
+for the mirror, C for the cabins, M for the sound and ? for help. Stars are saved in the browser.
 
 It's written in Stet, whose pages are experimental. It has only been tried in Chromium.
 

@@ -1,13 +1,17 @@
 // The canvases: the cabin, and the sky behind it.
 import browser
 import ./aim
-import ./art/pen { center_of }
+import ./art/pen { Point }
 import ./art/picture
 import ./art/sky
+import ./art/vents { vent_picked }
 import ./effects
 import ./session
 
 pub view Board() {
+  // A click's own position is rounded to a whole pixel, so it could miss the vent that's forecast.
+  var released_over: Int? = none
+
   cabin = session.scene.cabin
 
   <div class="stage">
@@ -21,7 +25,8 @@ pub view Board() {
       on.pointerdown={aim.notice_pointer(event)}
       on.pointermove={aim.hover(vent_near(event), event)}
       on.pointerleave={aim.hover(none, event)}
-      on.click={aim.press(vent_near(event))}
+      on.pointerup={@released_over = vent_near(event)}
+      on.click={aim.press(@released_over)}
     >
       <canvas
         id="board"
@@ -33,13 +38,10 @@ pub view Board() {
   </div>
 }
 
-// A vent can be pressed from a little way off, since a square is small on a phone.
 fn vent_near(event: PointerEvent) -> Int? {
   cabin = session.scene.cabin
   (x, y) = (event.x / event.width * F64(cabin.width), event.y / event.height * F64(cabin.height))
-  cabin.vents.find_where(
-    vent => (center_of(vent.square).x - x).hypot(center_of(vent.square).y - y) < 0.9
-  )
+  vent_picked(cabin.vents, Point { x, y })
 }
 
 fn keep_painting(canvas: HTMLCanvasElement) {

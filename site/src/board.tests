@@ -13,6 +13,7 @@ const one_above_the_other = "###\n#*#\n#.#\n#F#\n#V#\n#@#\n###"
 
 fn play(drawing: Str) -> BrowserTab {
   tab = open_game()
+  tab.set_frame_rate(1)
   open_workshop(tab)
   paste_drawing(tab, drawing)
   expect verdict(tab) == "Par 1"
@@ -25,8 +26,7 @@ fn click_here(tab: BrowserTab) {
   tab.pointer_up()
 }
 
-// In these tests a square's middle is at whole numbers, and a vent's number is 0.42 up and left of
-// it.
+// In these tests a square's middle is at whole numbers. A vent's number is 0.42 up and left of it.
 
 test "a vent that touches another is forecast and run from its number, and from its square" {
   set_time_limit(120s)

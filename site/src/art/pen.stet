@@ -16,6 +16,8 @@ pub fn Point.toward(self, other: Point, share: F64) -> Point {
   Point { x: @x + (other.x - @x) * share, y: @y + (other.y - @y) * share }
 }
 
+pub fn Point.distance_to(self, other: Point) -> F64 { (other.x - @x).hypot(other.y - @y) }
+
 // A number from 0 to 1 that looks random, but is always the same for one seed.
 pub fn scatter(seed: Int) -> F64 {
   ((F64(seed) * 12.9898 + 4.1).sin() * 43758.5453).floor_mod(1.0)

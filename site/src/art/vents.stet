@@ -1,8 +1,13 @@
-// Fans and filters.
+// Fans and filters, and which of them a point in the picture picks.
 import browser
 import math { tau }
 import ../rules/cabin { Vent, VentKind }
 import ./pen { Pen, Point, center_of, circle, disc, glow, lettering, placed, plate, stroke }
+
+const number_radius = 0.24
+
+// A vent can be pressed from this far off, since a square is small on a phone.
+const reach = 0.9
 
 // style.css gives the vents' buttons the same colors.
 pub table rgb_of(kind: VentKind) -> Str {
@@ -56,10 +61,22 @@ fn draw_filter(pen: Pen, spin: F64, color: Str) {
 
 // The number that's also on the vent's button. It's drawn last, so that nothing hides it.
 pub fn draw_vent_number(pen: Pen, vent: Vent, number: Int) {
-  middle = center_of(vent.square)
-  placed(pen, Point { x: middle.x - 0.42, y: middle.y - 0.42 }, () => {
-    disc(pen, 0.0, 0.0, 0.24, "#0a1124")
+  placed(pen, center_of_number(vent), () => {
+    disc(pen, 0.0, 0.0, number_radius, "#0a1124")
     disc(pen, 0.0, 0.0, 0.2, "rgb({rgb_of(vent.kind)})")
     lettering(pen, "{number}", 0.3, "#0a1124")
   })
+}
+
+fn center_of_number(vent: Vent) -> Point {
+  middle = center_of(vent.square)
+  Point { x: middle.x - 0.42, y: middle.y - 0.42 }
+}
+
+// A number comes first, since it overhangs the squares above and to the left of its vent.
+pub fn vent_picked(vents: [Vent], point: Point) -> Int? {
+  numbered = vents.find_where(vent => point.distance_to(center_of_number(vent)) <= number_radius)
+  if numbered is not none { return numbered }
+  distances = vents.map(vent => point.distance_to(center_of(vent.square)))
+  distances.find_where(distance => distance < reach and distances.all(other => distance <= other))
 }
