@@ -1,8 +1,22 @@
 // Saving from two tabs, in a browser whose storage is sometimes full.
+import json
+import random
 import test_tabs { BrowserTab, css, wait }
-import ./pages { address_for, corridor, has_toast, open_cabin, open_game, save_new, saved_cabins }
+import ./pages {
+  address_for, corridor, has_toast, open_cabin, open_game, open_workshop, save_new, saved_cabins,
+}
+import ./rules/progress { Progress }
+import ./rules/shelf { Shelf }
 
 with test_tabs
+
+// A small window is quicker to draw.
+fn open_small() -> BrowserTab {
+  tab = open_game()
+  tab.resize(700, 560)
+  tab.set_frame_rate(1)
+  tab
+}
 
 fn follow_link(tab: BrowserTab, name: Str) {
   tab.visit(address_for(name, corridor))
@@ -23,13 +37,13 @@ fn total_stars(tab: BrowserTab) -> Text {
 
 test "a cabin that couldn't be saved is saved by the next try, beside another tab's" {
   set_time_limit(120s)
-  first = open_game()
+  first = open_small()
   first.set_storage_full(true)
   follow_link(first, "Gift")
   first.click("Save")
   expect has_toast(first, "wouldn't save")
   first.set_storage_full(false)
-  second = open_game()
+  second = open_small()
   save_new(second, "Other", corridor)
   first.click("Save")
   expect has_toast(first, "Saved “Gift”") and first.is_disabled("Saved")
@@ -42,13 +56,135 @@ test "a cabin that couldn't be saved is saved by the next try, beside another ta
 
 test "stars that couldn't be saved are saved with the next win, beside another tab's" {
   set_time_limit(120s)
-  first = open_game()
+  first = open_small()
   first.set_storage_full(true)
   win(first, "1. Good morning", "11")
   expect first.stored(:local, "progress") is none and total_stars(first) == "3 of 45 stars"
   first.set_storage_full(false)
-  win(open_game(), "2. Mind the ring", "211")
+  win(open_small(), "2. Mind the ring", "211")
   win(first, "3. Round the table", "212")
   first.reload()
   expect total_stars(first) == "9 of 45 stars"
+}
+
+// Which tab acts, and whether storage is full then. Each round leaves a change unsaved in one tab,
+// has the other act, and ends with a save that can work.
+fn draw_turns(edit rng: random.Rng, rounds: Int) -> List<(Int, Bool)> {
+  var turns = List<(Int, Bool)>()
+  for _ in 0..rounds {
+    who = rng.below(2)
+    turns.extend([(who, true), (1 - who, rng.below(3) == 0), (rng.below(2), false)])
+  }
+
+  turns
+}
+
+// The names of one tab's cabins, and whether each has been won.
+type Own = Map<Text, Bool>
+
+// Does one thing to the tab's own cabins. Any cabin that it makes or renames is called `name`.
+// It uses the keyboard, since messages pile up over the buttons.
+fn change_own(tab: BrowserTab, edit own: Own, name: Text, edit rng: random.Rng) {
+  deed = rng.below(if own.is_empty() { 2 } else { 5 })
+  if deed == 0 {
+    follow_link(tab, name)
+    tab.press_in("Save", "enter")
+    own[name] = false
+    return
+  }
+
+  if deed == 1 {
+    // The tabs share the draft, so this goes on from whatever the other left there.
+    open_workshop(tab)
+    tab.type("Name", name)
+    wait(400ms)
+    tab.press_in(if tab.is_visible("Save as new") { "Save as new" } else { "Save" }, "enter")
+    own[name] = false
+    return
+  }
+
+  chosen = own.keys()[rng.below(own.size)]
+  tab.press_in("Cabins", "enter")
+  if deed == 2 {
+    tab.press_in(css(".mine li > button", showing: chosen), "enter")
+    wait(400ms)
+    tab.press("1")
+    own[chosen] = true
+    return
+  }
+
+  was_won = own.swap_remove(chosen) else panic("it was chosen from these")
+  if deed == 3 {
+    tab.press_in("Rename {chosen}", "enter")
+    tab.type("New name", name)
+    tab.press("enter")
+    own[name] = was_won
+  } else {
+    tab.press_in("Delete {chosen}", "enter")
+    tab.press_in(css(".confirm button", text: "Delete"), "enter")
+  }
+
+  tab.press_in("Close", "enter")
+}
+
+fn as_tiles(owns: [Own]) -> List<Text> {
+  owns
+    .flat_map(own => own.map((name, is_won) => "{name} Par 1, {if is_won { 3 } else { 0 }} stars"))
+    .sorted()
+}
+
+fn stored_tiles(tab: BrowserTab) -> List<Text> {
+  shelf = tab.stored(:local, "cabins").map(text => json.decode<Shelf>(text)) else Shelf()
+  shelf.cabins.map((_, cabin) => "{cabin.name} Par {cabin.par}, {cabin.stars()} stars").sorted()
+}
+
+test "whenever storage fills or is freed, a save that can work keeps both tabs' cabins" {
+  set_time_limit(120s)
+  var rng = random.new(each(0..3))
+  tabs = [open_small(), open_small()]
+  open_workshop(tabs[0])
+  tabs[0].type("As text", corridor)
+  var wanted = [Own(), Own()], kept = [Own(), Own()]
+  for step, (who, is_full) in draw_turns(edit rng, 3) {
+    tabs[who].set_storage_full(is_full)
+    change_own(tabs[who], edit wanted[who], "C{step}", edit rng)
+    if not is_full { kept[who] = wanted[who] }
+    expect stored_tiles(tabs[who]) == as_tiles(kept)
+  }
+
+  for who in 0..2 {
+    expect saved_cabins(tabs[who]).sorted() == as_tiles([wanted[who], kept[1 - who]])
+  }
+}
+
+// A cabin's place, its title, the keys that win it, and the stars that they earn.
+const wins: List<(Int, Text, Text, Int)> = [
+  (0, "1. Good morning", "11", 3),
+  (1, "2. Mind the ring", "211", 3),
+  (2, "3. Round the table", "212", 3),
+  (2, "3. Round the table", "12212", 1),
+]
+
+fn best_of(ours: [Int], theirs: [Int]) -> List<Int> {
+  List.filled_by(ours.size, i => max(ours[i], theirs[i]))
+}
+
+test "whenever storage fills or is freed, a win that can be saved keeps both tabs' best stars" {
+  set_time_limit(120s)
+  var rng = random.new(each(0..3))
+  tabs = [open_small(), open_small()]
+  var earned = List.filled(2, List.filled(3, 0)), kept = List.filled(3, 0)
+  for (who, is_full) in draw_turns(edit rng, 2) {
+    (place, title, keys, stars) = wins[rng.below(wins.size)]
+    tabs[who].set_storage_full(is_full)
+    win(tabs[who], title, keys)
+    earned[who][place] = max(earned[who][place], stars)
+    if not is_full { kept = best_of(kept, earned[who]) }
+    stored = tabs[who].stored(:local, "progress").map(text => json.decode<Progress>(text))
+    expect (stored?.total_stars() else 0) == kept.sum()
+  }
+
+  for who in 0..2 {
+    expect total_stars(tabs[who]) == "{best_of(kept, earned[who]).sum()} of 45 stars"
+  }
 }
