@@ -105,8 +105,13 @@ The finer points:
   script can't be loaded, and then the page does wait.
 - A link stays in the address until its cabin is saved or left. A copy of one of the fifteen, saved
   or received, earns none of the 45 stars.
-- A change that the browser wouldn't save lasts until a reload, and is saved with the next one that
-  works.
+- A change to My cabins that the browser wouldn't save lasts until a reload, and is saved with that
+  tab's next change there that works. Unsaved stars among the 45 go with its next win among those.
+- That save keeps what other tabs have saved meanwhile, and the better stars. If two tabs changed
+  the same cabin, the one that saves last has its changes made on top of the other's.
+- If together they'd pass 30, the cabins that are already stored stay, and the unsaved ones that
+  don't fit leave the list. Deleting a cabin next makes room for one of them. Any that the next save
+  still has no room for is dropped, with a message that names it.
 
 ## Mirror
 

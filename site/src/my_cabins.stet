@@ -4,18 +4,25 @@ import storage
 import widgets/toasts
 import ./rules/game { Game }
 import ./rules/levels { Level }
-import ./rules/shelf { Name, Shelf, most_cabins }
+import ./rules/shelf { Change, Name, Shelf, most_cabins }
 
 pub const unsaved_warning =
   "This browser wouldn't save the change to My cabins, so a reload would lose it."
 
-live stored = storage.slot("cabins", Shelf(), shows_notice: false)
-pub live shelf = @stored.value
-pub live is_unsaved = @stored.has_failed
+// A slot whose save has failed stops following the other tabs, so the one that's read never saves.
+live stored = storage.slot("cabins", Shelf())
+live saver = storage.slot("cabins", Shelf(), shows_notice: false)
+
+// What the browser wouldn't save, which the next save makes again on whatever is stored by then.
+var unsaved: List<Change> = []
+
+pub live shelf = @stored.value.with_changes(@unsaved)
+pub live is_unsaved = not @unsaved.is_empty()
 
 // Says how it went, and returns false if there's no room.
 pub fn save(id: Text, name: Name, level: Level) -> Bool {
-  @stored.change(it => it.save(id, name, level)) catch _ {
+  @stored.read_again()
+  if not @shelf.has_room_for(id) {
     toasts.show(
       "There's room for only {most_cabins} cabins. Delete one to save this.",
       kind: :error,
@@ -23,9 +30,8 @@ pub fn save(id: Text, name: Name, level: Level) -> Bool {
     return false
   }
 
-  if @is_unsaved {
-    warn()
-  } else {
+  keep(Change { id, deed: :save(name, level) })
+  if not @is_unsaved {
     toasts.show("Saved “{name}” in My cabins.", kind: :success, duration: 3s)
   }
 
@@ -35,19 +41,30 @@ pub fn save(id: Text, name: Name, level: Level) -> Bool {
 pub fn record_win(id: Text, level: Level, game: Game) {
   proved require game.outcome() == :won
 
-  bursts = game.bursts_used()
-  @stored.change(it => it.record(id, level, bursts))
-  if @is_unsaved { warn() }
+  keep(Change { id, deed: :win(level, game.bursts_used()) })
 }
 
-pub fn rename(id: Text, name: Name) {
-  @stored.change(it => it.rename(id, name))
-  if @is_unsaved { warn() }
-}
+pub fn rename(id: Text, name: Name) { keep(Change { id, deed: :rename(name) }) }
 
-pub fn delete(id: Text) {
-  @stored.change(it => it.delete(id))
-  if @is_unsaved { warn() }
-}
+pub fn delete(id: Text) { keep(Change { id, deed: :delete }) }
 
-fn warn() { toasts.show(unsaved_warning, kind: :error, duration: 10s) }
+fn keep(change: Change) {
+  // A tab that has been frozen may have missed another's save.
+  @stored.read_again()
+  @unsaved.push(change)
+  @saver.set(@shelf)
+  if @saver.has_failed {
+    return toasts.show(unsaved_warning, kind: :error, duration: 10s)
+  }
+
+  for name in @shelf.left_out(@unsaved) {
+    toasts.show(
+      "There's room for only {most_cabins} cabins, so “{name}” wasn't saved.",
+      kind: :error,
+      duration: 0s,
+    )
+  }
+
+  @unsaved.clear()
+  @stored.read_again()
+}

@@ -30,6 +30,24 @@ test "a saved cabin keeps its own stars, even under the name of one of the fifte
   expect tab.count(css(".mine .outline circle")) == 2
 }
 
+test "a draft that's saved in the middle of its game earns stars, even by way of the mirror" {
+  set_time_limit(120s)
+  tab = open_game()
+  open_workshop(tab)
+  paste_drawing(tab, corridor)
+  expect verdict(tab) == "Par 1"
+  tab.click("Play")
+  is_mirrored = each(false, true)
+  if is_mirrored { tab.press("f") }
+  wait(400ms)
+  open_workshop(tab)
+  tab.click("Save")
+  tab.click("Back to the game")
+  if is_mirrored { tab.press("f") }
+  tab.press("1")
+  expect saved_cabins(tab) == ["Untitled cabin Par 1, 3 stars"]
+}
+
 test "an exact copy of one of the fifteen shares no stars with it, either way" {
   tab = open_game()
   run_vents(tab, ["Filter 1", "Filter 1"])
@@ -95,6 +113,63 @@ test "a browser that won't save says so, and a later try saves the cabin once" {
   tab.click("Save changes")
   tab.reload()
   expect saved_cabins(tab) == ["Tea Par 1, 0 stars"]
+}
+
+// Leaves "Gift" unsaved in a browser that has room again, and whose other tab has filled My cabins.
+fn with_gift_left_over() -> BrowserTab {
+  tab = open_game()
+  store_cabins(tab, 29, made_level("", corridor, 1))
+  tab.set_storage_full(true)
+  save_new(tab, "Gift", corridor)
+  tab.set_storage_full(false)
+  store_cabins(tab, 30, made_level("", corridor, 1))
+  tab
+}
+
+fn stored_names(tab: BrowserTab) -> List<Text> {
+  json.decode<Shelf>(tab.stored(:local, "cabins") else "").cabins.map((_, cabin) => cabin.name)
+}
+
+test "an unsaved cabin that another tab left no room for is refused, until one is deleted" {
+  set_time_limit(120s)
+  tab = with_gift_left_over()
+  tab.click("Save")
+  expect has_toast(tab, "Delete one to save this.")
+    and stored_names(tab) == List<Text>.filled(30, "Tea")
+  tab.click("Cabins")
+  tab.press_in(css(".mine li:first-child .upkeep button", text: "Delete"), "enter")
+  tab.press_in(css(".confirm button", text: "Delete"), "enter")
+  expect stored_names(tab) == List<Text>.filled(29, "Tea") + ["Gift"]
+  expect not has_toast(tab, "wasn't saved") and tab.count(css(".mine .alert")) == 0
+}
+
+test "a save that has to leave that cabin out says so" {
+  set_time_limit(120s)
+  tab = with_gift_left_over()
+  play_saved(tab, 1)
+  tab.press("1")
+  expect has_toast(tab, "room for only 30 cabins, so “Gift” wasn't saved.")
+  expect stored_names(tab) == List<Text>.filled(30, "Tea")
+    and saved_cabins(tab)[0] == "Tea Par 1, 3 stars"
+}
+
+test "a save keeps what another tab stored while this one was frozen" {
+  tab = open_game()
+  var missed = Shelf()
+  missed.save("other", "Tea", made_level("", corridor, 1))
+  tab.store(:local, "cabins", json.encode(missed), is_heard: false)
+  tab.store(:local, "progress", `{"best":{"Mind the ring":3}}`, is_heard: false)
+  for _ in 0..2 { tab.press("1") }
+  expect tab.stored(:local, "progress") == `{"best":{"Mind the ring":3,"Good morning":2}}`
+  save_new(tab, "Toast", corridor)
+  expect stored_names(tab) == ["Tea", "Toast"]
+}
+
+test "a list that can't be read is set aside by the next save, and not lost" {
+  tab = open_game()
+  tab.store(:local, "cabins", `{"cabins":{"a`)
+  save_new(tab, "Toast", corridor)
+  expect stored_names(tab) == ["Toast"] and tab.stored(:local, "cabins.unread") == `{"cabins":{"a`
 }
 
 test "a spill can be saved after it's won, and keeps its stars" {

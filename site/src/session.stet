@@ -8,7 +8,7 @@ import ./rules/events { celebration, events_between }
 import ./rules/game { Game, Outcome }
 import ./rules/hint { Hint, HintSearch }
 import ./rules/levels { Level, levels }
-import ./rules/progress { Progress }
+import ./rules/progress { Progress, Win }
 import ./rules/report
 import ./rules/scene { Scene, steps_per_burst }
 import ./rules/shelf { SavedCabin, name_from }
@@ -29,8 +29,11 @@ pub type Origin = listed | spilled | made | received | mirrored(Original)
 // All that's needed to go back from a mirror image to the very cabin that was flipped.
 pub data Original { level: Level, origin: Origin, saved_id: Text? }
 
+// As in my_cabins.stet, one slot follows the other tabs and the second saves.
 live saved = storage.slot("progress", Progress {})
-pub live progress = @saved.value
+live saver = storage.slot("progress", Progress {})
+var unsaved_wins: List<Win> = []
+pub live progress = @saved.value.with_wins(@unsaved_wins)
 
 pub var level = levels[@saved.value.first_unwon() else 0]
 pub var origin = Origin.listed
@@ -113,8 +116,11 @@ pub fn run(vent: Int) {
 fn record_win(name: Text, game: Game) {
   proved require game.outcome() == :won
 
-  bursts = game.bursts_used()
-  @saved.change(it => it.record(name, bursts))
+  @saved.read_again()
+  @unsaved_wins.push(Win { level: name, bursts: game.bursts_used() })
+  @saver.set(@progress)
+  if not @saver.has_failed { @unsaved_wins.clear() }
+  @saved.read_again()
 }
 
 fn record_any_own_win() {
@@ -133,6 +139,14 @@ pub fn save() {
   ) {
     @saved_id = id
     record_any_own_win()
+  }
+}
+
+// A draft that's saved while it's in play goes on earning stars under its new id.
+pub fn follow_id(former: Text, id: Text) {
+  if @saved_id == former { @saved_id = id }
+  if @origin is :mirrored(flipped) and flipped.saved_id == former {
+    @origin = :mirrored(Original { ..flipped, saved_id: id })
   }
 }
 

@@ -3,7 +3,8 @@ import json
 import random
 import test_tabs { BrowserTab, css, wait }
 import ./pages {
-  address_for, corridor, has_toast, open_cabin, open_game, open_workshop, save_new, saved_cabins,
+  address_for, corridor, has_toast, open_cabin, open_game, open_workshop, paste_drawing, save_new,
+  saved_cabins,
 }
 import ./rules/progress { Progress }
 import ./rules/shelf { Shelf }
@@ -65,6 +66,23 @@ test "stars that couldn't be saved are saved with the next win, beside another t
   win(first, "3. Round the table", "212")
   first.reload()
   expect total_stars(first) == "9 of 45 stars"
+}
+
+test "two new cabins that were made from the draft that the tabs share are both kept" {
+  set_time_limit(120s)
+  (first, second) = (open_small(), open_small())
+  open_workshop(first)
+  paste_drawing(first, corridor)
+  open_workshop(second)
+  for (tab, name, is_full) in [(first, "Gift", true), (second, "Other", false)] {
+    tab.set_storage_full(is_full)
+    tab.type("Name", name)
+    wait(400ms)
+    tab.click("Save")
+  }
+
+  first.click("Save changes")
+  expect saved_cabins(second) == ["Other Par 1, 0 stars", "Gift Par 1, 0 stars"]
 }
 
 // Which tab acts, and whether storage is full then. Each round leaves a change unsaved in one tab,

@@ -88,8 +88,14 @@ pub fn play() {
   close()
 }
 
-// This replaces the original, if there is one.
-pub fn save() { save_as(copy @draft.id) }
+// This replaces the original, if there is one. A new cabin gets a new id, since another tab may have
+// given the draft's to a cabin that it couldn't store yet.
+pub fn save() {
+  id = copy @draft.id
+  if @original is not none { return save_as(id) }
+  save_as_new()
+  session.follow_id(id, copy @draft.id)
+}
 
 pub fn save_as_new() { save_as(page.uuid()) }
 

@@ -20,6 +20,25 @@ pub fn Progress.record(edit self, level: Str, bursts: Int) {
   @best[level] = min(bursts, @best.get(level) else bursts)
 }
 
+pub data Win { level: Text, bursts: Int }
+
+// Adds one tab's wins to the progress that another may have added to meanwhile.
+pub fn Progress.with_wins(self, wins: [Win]) -> Progress {
+  // Neither tab's results are lost or made worse, and none is made up.
+  claim every name, before in @best { result.best.get(name) is some(now) and now <= before }
+  claim every win in wins {
+    result.best.get(win.level) is some(now) and now <= win.bursts
+  }
+
+  claim every name, now in result.best {
+    @best.get(name) == now or any win in wins { win.level == name and win.bursts == now }
+  }
+
+  var joined = self
+  for win in wins { joined.record(win.level, win.bursts) }
+  joined
+}
+
 // What a win earns: all the stars at par, and one fewer for each burst over.
 pub fn stars_for(bursts: Int, par: Size) -> Int {
   claim 1 <= result <= most_stars and (result == most_stars) == (bursts <= par)

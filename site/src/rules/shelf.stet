@@ -34,6 +34,8 @@ spec fn spares_others(before: Shelf, after: Shelf, id: Str) -> Bool {
   }
 }
 
+pub fn Shelf.has_room_for(self, id: Str) -> Bool { @cabins.size < most_cabins or @cabins.has(id) }
+
 // Adds a cabin, or replaces the one that has this id.
 pub fn Shelf.save(edit self, id: Str, name: Name, level: Level) {
   claim fails == (old @cabins.size == 30 and not (old @cabins).has(id))
@@ -48,7 +50,7 @@ pub fn Shelf.save(edit self, id: Str, name: Name, level: Level) {
       }
   }
 
-  if @cabins.size == most_cabins and not @cabins.has(id) { fail ShelfFull {} }
+  if not @has_room_for(id) { fail ShelfFull {} }
   best = @find(id, level)?.best
   @cabins[id] = SavedCabin { name, drawing: level.drawing, par: level.par, best }
 }
@@ -86,4 +88,57 @@ pub fn Shelf.record(edit self, id: Str, level: Level, bursts: Int) {
   if edit @cabins.get(id) is some(cabin) and cabin.drawing == level.drawing {
     cabin.best = min(bursts, cabin.best else bursts)
   }
+}
+
+pub type Deed = save(Name, Level) | rename(Name) | win(Level, bursts: Int) | delete
+pub data Change { id: Text, deed: Deed }
+
+// Makes one tab's changes to a shelf that another may have changed meanwhile. Deletions come first,
+// to make room, and a cabin that still doesn't fit is left out.
+pub fn Shelf.with_changes(self, changes: [Change]) -> Shelf {
+  claim every id: Text {
+    changes.any(change => change.id == id) or result.cabins.get(id) == @cabins.get(id)
+  }
+
+  // No cabin is pushed out to make room, and none is turned away while there is some.
+  claim every id, _ in @cabins { result.cabins.has(id) == not deletes(changes, id) }
+  claim result.cabins.size == 30
+    or every change in changes { not is_left_out(change, changes, result) }
+
+  var changed = self
+  for change in changes {
+    if change.deed is :delete { changed.delete(change.id) }
+  }
+
+  for change in changes {
+    if deletes(changes, change.id) { continue }
+    match change.deed {
+      :save(name, level) => changed.save(change.id, name, level) catch ShelfFull(_) {}
+      :rename(name) => changed.rename(change.id, name)
+      :win(level, bursts) => changed.record(change.id, level, bursts)
+      :delete => {}
+    }
+  }
+
+  changed
+}
+
+fn deletes(changes: [Change], id: Str) -> Bool {
+  changes.any(change => change.id == id and change.deed is :delete)
+}
+
+fn is_left_out(change: Change, changes: [Change], shelf: Shelf) -> Bool {
+  change.deed is :save(_, _) and not deletes(changes, change.id) and not shelf.cabins.has(change.id)
+}
+
+// The names of the cabins that these changes saved, and that the shelf had no room for.
+pub fn Shelf.left_out(self, changes: [Change]) -> List<Name> {
+  var names = Map<Text, Name>()
+  for change in changes {
+    if is_left_out(change, changes, self) and change.deed is :save(name, _) {
+      names[change.id] = name
+    }
+  }
+
+  names.values()
 }
