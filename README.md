@@ -89,9 +89,11 @@ opens as usual. If copying is refused, the page shows the link.
 
 The finer points:
 
-- In the Workshop, 1 to 9 choose a brush and Z undoes. On the grid, the arrows move, and Space or
-  Enter paints. Undo also takes back typing, and brings back a draft that Edit or a fresh start
-  replaced, until the page is reloaded. Tabs share one draft.
+- In the Workshop, 1 to 9 choose a brush, and Z, Ctrl+Z or Command+Z undoes. On the grid, the arrows
+  move, and Space or Enter paints. Undo also takes back typing, and brings back a draft that Edit or
+  a fresh start replaced, until the page is reloaded. Tabs share one draft.
+- In a text field, Ctrl+Z is the browser's own undo. It goes back through what was typed or pasted
+  since anything else, such as a stroke, last changed that field.
 - Outside that lies round a cabin doesn't count toward its size, so indented text can be pasted. If
   it wouldn't fit the grid with that margin, the margin is dropped. Moving a whole cabin on the grid
   doesn't change its squares.

@@ -1,6 +1,8 @@
 // The Workshop's screen.
+import browser
 import icons { Icon }
 import ./easel { Brushes, Easel }
+import ./fields { confine_undo, renewal }
 import ./rules/draft { empty_hull }
 import ./rules/made { untitled }
 import ./rules/drawing { Brush, most_rows }
@@ -9,7 +11,7 @@ import ./session
 import ./workshop
 
 pub view Bench() {
-  <main class="workshop">
+  <main class="workshop" on.mount={confine_undo(element)}>
     <section class="briefing">
       <h2 tabindex="-1" autofocus>"Workshop"</h2>
       <button class="ghost small" on.click={workshop.close()}>
@@ -44,6 +46,8 @@ view Verdict() {
 }
 
 view Actions() {
+  live field = renewal("draft-name", workshop.draft.name)
+
   has_no_par = workshop.level is none
 
   <div class="actions">
@@ -61,10 +65,15 @@ view Actions() {
     <label>
       <span>"Name"</span>
       <input
+        id="draft-name"
+        key={@field.edition}
         autocomplete="off"
         aria-invalid={workshop.name is none}
         value={workshop.draft.name}
-        on.input={workshop.type_name(value)}
+        on.input={
+          @field.note_typed(value)
+          workshop.type_name(value)
+        }
       />
     </label>
     if workshop.name is none { <p class="danger">{name_rule}</p> }
@@ -79,16 +88,23 @@ view Actions() {
 }
 
 view AsText() {
+  live field = renewal("draft-text", workshop.draft.text)
+
   <label class="as-text">
     "As text"
     <textarea
+      id="draft-text"
+      key={@field.edition}
       rows={most_rows}
       wrap="off"
       spellcheck="false"
       autocapitalize="off"
       autocorrect="off"
       value={workshop.draft.text}
-      on.input={workshop.type_text(value)}
+      on.input={
+        @field.note_typed(value)
+        workshop.type_text(value)
+      }
       on.focus={workshop.begin_step()}
       on.paste={workshop.begin_step()}
     ></textarea>

@@ -16,6 +16,8 @@ var stroke: Stroke? = none
 var cursor = Square { x: 1, y: 1 }
 var shows_cursor = false
 
+pub live is_painting = @stroke is not none
+
 live scene = workshop.drawing.scene()
 live leaking = leaks(workshop.drawing).filter(is_on_grid)
 live unknown = unknown_squares(workshop.drawing).filter(is_on_grid)

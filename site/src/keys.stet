@@ -27,7 +27,11 @@ const game_shortcuts: List<Command<Action>> = [
 
 const workshop_shortcuts = Brush.all.map(brush => {
   Command { id: Action.choose(brush), label: brush.label, keys: digits[Int(brush)] }
-}) + [Command { id: Action.undo_stroke, label: "Undo", keys: "z" }]
+})
+  + [
+    Command { id: Action.undo_stroke, label: "Undo", keys: "z" },
+    Command { id: Action.undo_stroke, label: "Undo", keys: "mod+z" },
+  ]
 
 const other_shortcuts: List<Command<Action>> = [
   Command { id: :cabins, label: "Cabins", keys: "c" },

@@ -88,8 +88,8 @@ pub fn play() {
   close()
 }
 
-// This replaces the original, if there is one. A new cabin gets a new id, since another tab may have
-// given the draft's to a cabin that it couldn't store yet.
+// This replaces the original, if there is one. A new cabin gets a new id, since another tab may
+// have given the draft's to a cabin that it couldn't store yet.
 pub fn save() {
   id = copy @draft.id
   if @original is not none { return save_as(id) }
