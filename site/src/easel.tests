@@ -108,3 +108,29 @@ test "two tabs share the draft, and Undo in one can't erase the other's stroke" 
   paint_square(second, "Droplet", 2, 3)
   expect verdict(first) == "Par 1" and row(first, 2) == "#Fo*.@#" and first.is_disabled("Undo")
 }
+
+// The cabin moves to fit the grid once its stray walls have gone.
+const too_wide = " #############\n##F.*......@.#\n #...........#\n #############"
+const seven_by_nine = "#######\n#F.*.@#\n{"#.....#\n".repeat(6)}#######"
+
+test "a click that erases a stray wall erases no other, though the mouse moves a pixel" {
+  tab = open_on(too_wide)
+  tab.click("Outside")
+  point_at_square(tab, 13, 0.0, 1.0)
+  tab.pointer_down()
+  point_at_square(tab, 13, 0.03, 1.0)
+  tab.pointer_up()
+  expect tab.value("As text") == too_wide.replace("##F", " #F") and verdict(tab) == "Par 1"
+  tab.click("Undo")
+  expect tab.value("As text") == too_wide
+}
+
+test "a drag that erases a stray row leaves the row below it" {
+  tab = open_on("###\n{seven_by_nine}")
+  tab.click("Outside")
+  point_at_square(tab, 13, 0.0, 0.0)
+  tab.pointer_down()
+  for x in 1..5 { point_at_square(tab, 13, F64(x), 0.0) }
+  tab.pointer_up()
+  expect tab.value("As text") == "\n{seven_by_nine}" and verdict(tab) == "Par 1"
+}
