@@ -1,8 +1,11 @@
+import random
 import test_tabs { BrowserTab, css, wait }
 import ./pages {
   color_on, corridor, drawn_rows, open_game, open_workshop, paint_square, paste_drawing,
   point_at_square, verdict,
 }
+import ./rules/drawing { Drawing }
+import ./rules/grid { Direction, Square }
 
 with test_tabs
 
@@ -133,4 +136,73 @@ test "a drag that erases a stray row leaves the row below it" {
   for x in 1..5 { point_at_square(tab, 13, F64(x), 0.0) }
   tab.pointer_up()
   expect tab.value("As text") == "\n{seven_by_nine}" and verdict(tab) == "Par 1"
+}
+
+test "any stroke paints just the squares that it crosses, as they were shown when it began" {
+  set_time_limit(120s)
+  var rng = random.new(1)
+  tab = open_on("")
+  tab.set_frame_rate(1)
+  tab.click("Outside")
+  for (columns, rows) in [(12, 8), (13, 8), (12, 9), (13, 9), (15, 11)] {
+    // A block of floor, with a stray wall at its top left corner.
+    text = "#\n" + " {".".repeat(columns)}\n".repeat(rows)
+    tab.press_in("As text", "ctrl+a")
+    tab.paste("As text", text)
+    var expected = Drawing.of(text), square = Square { x: 0, y: 0 }
+    for step in 0..7 {
+      point_at_square(tab, 13, F64(square.x), F64(square.y))
+      if step == 0 { tab.pointer_down() }
+      expected.put(square, ' ')
+      next = square.toward(Direction.all[rng.below(4)])
+      square = Square { x: next.x.abs(), y: next.y.abs() }
+    }
+
+    tab.pointer_up()
+    expect tab.value("As text") == expected.text()
+  }
+}
+
+test "the picture holds still until the stroke ends" {
+  tab = open_on(too_wide)
+  tab.click("Outside")
+  point_at_square(tab, 13, 0.0, 1.0)
+  tab.pointer_down()
+  expect verdict(tab) == "Par 1" and drawn_rows(tab, 13, 3) == ["...*......@"]
+  tab.pointer_up()
+  wait(400ms)
+  expect drawn_rows(tab, 13, 3) == ["..*......@."]
+}
+
+test "the grid holds still during a stroke that the browser won't save, which it then says" {
+  tab = open_on(corridor)
+  tab.resize(1120, 600)
+  tab.set_storage_full(true)
+  point_at_square(tab, 13, 3.0, 4.0)
+  place = tab.bounding_box(css("#board"))
+  tab.pointer_down()
+  expect tab.bounding_box(css("#board")) == place
+  tab.pointer_up()
+  expect tab.has_text(css(".workshop .alert"), "won't save your draft")
+}
+
+test "Space that's held down erases only the stray wall" {
+  tab = open_on(too_wide)
+  for key in ["9", "left"] { tab.press_in(css(".easel"), key) }
+  tab.key_down("space")
+  tab.key_repeat("space")
+  tab.key_up("space")
+  expect tab.value("As text") == too_wide.replace("##F", " #F")
+}
+
+test "a stroke doesn't paint back what Undo took away in the middle of it" {
+  tab = open_on(corridor)
+  tab.click("Crumb")
+  point_at_square(tab, 13, 1.0, 4.0)
+  tab.pointer_down()
+  point_at_square(tab, 13, 3.0, 4.0)
+  tab.press("z")
+  point_at_square(tab, 13, 4.0, 4.0)
+  tab.pointer_up()
+  expect tab.value("As text") == "{corridor}\n\n   **"
 }
