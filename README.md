@@ -95,8 +95,8 @@ The finer points:
 - In a text field, Ctrl+Z is the browser's own undo. It goes back through what was typed or pasted
   since anything else, such as a stroke, last changed that field.
 - Outside that lies round a cabin doesn't count toward its size, so indented text can be pasted. If
-  it wouldn't fit the grid with that margin, the margin is dropped. Moving a whole cabin on the grid
-  doesn't change its squares.
+  it wouldn't fit the grid with that margin, the margin is dropped, but never in the middle of a
+  stroke. Moving a whole cabin on the grid doesn't change its squares.
 - Once a draft is saved, it's an edit of that cabin, and Save becomes "Save changes" and "Save as
   new". A win in it earns stars only while it has the saved cabin's squares.
 - A spill or a received cabin that's saved just after a win keeps that win's stars.

@@ -11,6 +11,16 @@ import ./session
 import ./workshop
 
 pub view Bench() {
+  var warns_of_unsaved = false
+
+  // The warning moves the grid, so it doesn't come or go during a stroke.
+  task follow_saving {
+    run while not easel.is_painting
+    restart on workshop.is_draft_unsaved
+
+    @warns_of_unsaved = workshop.is_draft_unsaved
+  }
+
   <main class="workshop" on.mount={confine_undo(element)}>
     <section class="briefing">
       <h2 tabindex="-1" autofocus>"Workshop"</h2>
@@ -25,7 +35,7 @@ pub view Bench() {
     <div class="papers">
       <AsText/>
       <Starts/>
-      if workshop.is_draft_unsaved {
+      if @warns_of_unsaved {
         <p class="alert warning" role="alert">
           "This browser won't save your draft, so a reload would lose it."
         </p>

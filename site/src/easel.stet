@@ -18,12 +18,22 @@ var shows_cursor = false
 
 pub live is_painting = @stroke is not none
 
-live scene = workshop.drawing.scene()
-live leaking = leaks(workshop.drawing).filter(is_on_grid)
-live unknown = unknown_squares(workshop.drawing).filter(is_on_grid)
+// Erasing can leave a margin, which the draft then drops to fit the grid. So until a stroke ends,
+// the grid shows the drawing as that stroke left it, unless something else has changed the draft.
+var in_progress: Drawing? = none
+
+live shown = if @in_progress is some(drawing) and drawing.text() == workshop.draft.text {
+  drawing
+} else {
+  workshop.drawing
+}
+
+live scene = @shown.scene()
+live leaking = leaks(@shown).filter(is_on_grid)
+live unknown = unknown_squares(@shown).filter(is_on_grid)
 
 pub view Easel() {
-  under_cursor = Brush.of(workshop.drawing.at(@cursor))?.label else "Unknown"
+  under_cursor = Brush.of(@shown.at(@cursor))?.label else "Unknown"
 
   <div class="stage">
     <div
@@ -69,13 +79,23 @@ fn move(event: PointerEvent) {
   @shows_cursor = is_on_grid(square) and not event.touch
   if is_on_grid(square) { @cursor = square }
   if @stroke is some(held) and held.pointer == event.id {
-    workshop.paint(held.last, square)
+    paint(held.last, square)
     @stroke = Stroke { ..held, last: square }
   }
 }
 
 fn lift(event: PointerEvent) {
-  if @stroke?.pointer == event.id { @stroke = none }
+  if @stroke?.pointer != event.id { return }
+  @stroke = none
+  @in_progress = none
+}
+
+fn paint(from: Square, to: Square) {
+  var painted = copy @shown
+  painted.paint(from, to, workshop.brush)
+  if painted == @shown { return }
+  workshop.keep_painted(painted)
+  if @is_painting { @in_progress = painted }
 }
 
 table way_for(key: Str) -> Direction? {
@@ -90,8 +110,11 @@ fn handle_key(event: KeyEvent) {
   if way_for(event.key) is some(way) {
     if is_on_grid(@cursor.toward(way)) { @cursor = @cursor.toward(way) }
   } else if event.key is " " | "Enter" {
-    workshop.begin_step()
-    workshop.paint(@cursor, @cursor)
+    // A key that's held paints once, since the drawing may then move under the cursor.
+    if not event.repeat {
+      workshop.begin_step()
+      paint(@cursor, @cursor)
+    }
   } else {
     return
   }

@@ -8,7 +8,6 @@ import ./my_cabins
 import ./rules/draft { Draft, empty_hull }
 import ./rules/drawing { Brush, Drawing }
 import ./rules/faults { faults_of }
-import ./rules/grid { Square }
 import ./rules/levels { Level }
 import ./rules/made { no_win, untitled }
 import ./rules/shelf { Name, SavedCabin, name_from, name_rule }
@@ -130,11 +129,7 @@ pub fn follow_rename(id: Str, new_name: Name) {
 
 pub fn choose(chosen: Brush) { @brush = chosen }
 
-pub fn paint(from: Square, to: Square) {
-  var painted = copy @drawing
-  painted.paint(from, to, @brush)
-  if painted != @drawing { change(Draft { ..@draft, text: painted.text() }, :stroke) }
-}
+pub fn keep_painted(painted: Drawing) { change(Draft { ..@draft, text: painted.text() }, :stroke) }
 
 pub fn type_text(text: Str) { change(Draft { ..@draft, text }, :typing) }
 
