@@ -201,3 +201,35 @@ test "Escape during the check keeps the game, and Mirror keeps the focus either 
     expect heading(tab)[0] == line and tab.is_focused("Mirror")
   }
 }
+
+// In a test, a check takes 10 ms. test/mirror.py presses during one that takes seconds.
+
+type Press = key | click | enter
+
+// The pointer has to be on the button already.
+fn press_by(tab: BrowserTab, press: Press) {
+  match press {
+    :key => tab.press("f")
+    :enter => tab.press("enter")
+    :click => {
+      tab.pointer_down()
+      tab.pointer_up()
+    }
+  }
+}
+
+test "a second press during the check gives the original at its start, and a third its image" {
+  set_time_limit(120s)
+  press = each(Press.all)
+  tab = open_game()
+  open_cabin(tab, "12. The cupola")
+  tab.press("1")
+  tab.hover("Mirror")
+  tab.focus("Mirror")
+  for _ in 0..2 { press_by(tab, press) }
+  wait(5s)
+  expect heading(tab)[0] == "Cabin 12 of 15 · Par 6" and gauges(tab)[0] == "8"
+  for _ in 0..3 { press_by(tab, press) }
+  wait(400ms)
+  expect heading(tab)[0] == "Par 7 · Mirrored"
+}
