@@ -1,3 +1,4 @@
+import random
 import test_tabs { BrowserTab, becomes_true, css, wait }
 import ./pages {
   address_for, caption, copy_address, corridor, drawn_rows, finish_burst, gauges, has_toast,
@@ -232,4 +233,71 @@ test "a second press during the check gives the original at its start, and a thi
   for _ in 0..3 { press_by(tab, press) }
   wait(400ms)
   expect heading(tab)[0] == "Par 7 · Mirrored"
+}
+
+type Source = listed | saved | received
+
+fn open_from(source: Source) -> BrowserTab {
+  if source == :received { return open_fresh(address_for("Tea", tea)) }
+  tab = open_game()
+  if source == :saved {
+    save_new(tab, "Tea", tea)
+    play_saved(tab, 1)
+  }
+
+  tab
+}
+
+test "however Mirror is pressed, and however quickly, every second press gives the cabin back" {
+  set_time_limit(120s)
+  source = each(Source.all)
+  var rng = random.new(Int(source)), presses = 0
+  tab = open_from(source)
+  tab.set_frame_rate(1)
+  (lines, address, rows) = (heading(tab), tab.address(), rows_in_play(tab))
+  tab.hover("Mirror")
+  tab.focus("Mirror")
+  for burst in [2, 3, 1, 4, 2] {
+    for _ in 0..burst {
+      press_by(tab, Press.all[rng.below(3)])
+      wait([0ms, 5ms, 15ms][rng.below(3)])
+    }
+
+    wait(400ms)
+    presses += burst
+    expect if presses % 2 == 0 {
+      heading(tab) == lines
+    } else {
+      heading(tab)[0].ends_with("Mirrored")
+    }
+  }
+
+  // It's the very cabin, where a win earns what it did before.
+  expect rows_in_play(tab) == rows and tab.address() == address
+  press_keys(tab, "11")
+  expect (tab.stored(:local, "progress") is not none) == (source == :listed)
+  expect saved_cabins(tab) == if source == :saved { ["Tea Par 1, 3 stars"] } else { [] }
+}
+
+test "during the check nothing else acts on the game, and Escape leaves it as it was" {
+  tab = open_game()
+  open_cabin(tab, "12. The cupola")
+  tab.press("1")
+  tab.hover("Restart")
+  tab.focus("Undo")
+  tab.press("f")
+  press_by(tab, :click)
+  for key in ["2", "z", "c", "escape"] { tab.press(key) }
+  wait(5s)
+  expect heading(tab)[0] == "Cabin 12 of 15 · Par 6" and gauges(tab)[0] == "7"
+  expect tab.count(css("dialog")) == 0
+}
+
+test "F during the check of a link does nothing" {
+  tab = open_game()
+  tab.visit(address_for("Tea", tea))
+  expect tab.count(css(".opening")) == 1
+  tab.press("f")
+  wait(400ms)
+  expect heading(tab) == ["Par 1", "Tea"]
 }
