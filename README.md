@@ -144,6 +144,8 @@ what follows from that:
 The finer points:
 
 - Escape or Cancel during the check leaves the game as it was. Going back needs no check.
+- F at any time during the check is the second press, and gives the original at its start. So is the
+  button, until "Checking the cabin…" covers it after 0.3 seconds. Nothing else works meanwhile.
 - Each press that flips a cabin gives a new, unsaved image, even if one has been saved before.
 - A received cabin's link stays in the address while it's mirrored, so a reload opens the original.
 - Messages such as "Link copied." appear below the header, and clear of the buttons above the

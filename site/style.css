@@ -586,8 +586,8 @@ dialog > header h2 {
 
 /* Most checks are over before this shows. */
 
-.opening,
-.opening::backdrop {
+.opening.delayed,
+.opening.delayed::backdrop {
   animation: appear 0.2s 0.3s backwards;
 }
 

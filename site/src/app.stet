@@ -38,6 +38,7 @@ var popup: Popup? = none
 
 fn handle_key(event: KeyEvent) {
   aim.notice_keyboard()
+  if mirror.is_checking { return mirror.handle_key(event) }
   chosen = keys.action_for(event) else return
   match chosen {
     :run(vent) => session.run(vent)

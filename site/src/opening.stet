@@ -3,6 +3,7 @@
 import widgets/dialog { AlertDialog }
 import widgets/toasts
 import ./checker
+import ./mirror { MirrorCheck }
 import ./rules/drawing { Drawing }
 import ./rules/faults { faults_of }
 import ./rules/levels { Level }
@@ -10,9 +11,15 @@ import ./rules/made { no_win }
 import ./session { Origin }
 import ./workshop
 
+var latest_origin: Origin? = none
+
+// Where the cabin that's being checked comes from.
+pub live pending: Origin? = if open.running { @latest_origin } else { none }
+
 pub action open(name: Text, text: Text, origin: Origin, id: Text?) {
   restart if running
 
+  @latest_origin = origin
   drawing = Drawing.of(text)
   level = await checker.check(drawing) else {
     reason = faults_of(drawing).first()?.words() else "{no_win}."
@@ -32,10 +39,18 @@ pub action open(name: Text, text: Text, origin: Origin, id: Text?) {
 
 // This keeps the player from beginning a game that's about to be replaced.
 pub view Opening() {
-  if open.running {
-    <AlertDialog class="opening dark" aria-label="Opening a cabin" on.close={open.stop()}>
-      <p><span class="spinner"></span>"Checking the cabin…"</p>
-      <button on.click={open.stop()}>"Cancel"</button>
-    </AlertDialog>
-  }
+  if mirror.is_checking { <MirrorCheck/> } else if open.running { <Checking is_delayed={true}/> }
+}
+
+pub view Checking(is_delayed: Bool) {
+  <AlertDialog
+    class="opening dark"
+    class.delayed={is_delayed}
+    aria-label="Opening a cabin"
+    on.close={open.stop()}
+    on.keydown={mirror.handle_key(event)}
+  >
+    <p><span class="spinner"></span>"Checking the cabin…"</p>
+    <button on.click={open.stop()}>"Cancel"</button>
+  </AlertDialog>
 }

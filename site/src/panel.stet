@@ -32,7 +32,7 @@ view Offers() {
     <button class="small" on.click={sending.copy_link(session.name, session.level.drawing)}>
       <Icon name={icons.link}/>"Copy link"
     </button>
-    <button class="small" on.click={mirror.toggle()}>
+    <button id="mirror" class="small" on.click={mirror.toggle()}>
       <Icon name={icons.flip_vertical_2}/>"Mirror"
     </button>
     if session.origin is :spilled | :received | :mirrored(_) {
