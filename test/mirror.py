@@ -1,9 +1,9 @@
 #!/usr/bin/env python3
-"""Presses keys while "Checking the cabin…" covers the built site.
+"""Presses keys and Cancel while "Checking the cabin…" covers the built site.
 
 A page test can't, since its checks end at once. The image of cabin 14 takes seconds to check.
 """
-import functools, http.server, json, os, shutil, subprocess, tempfile, threading, time
+import contextlib, functools, http.server, json, os, shutil, subprocess, tempfile, threading, time
 
 ORIGINAL = "Cabin 14 of 15 · Par 7"
 IMAGE = "Par 8 · Mirrored"
@@ -42,6 +42,9 @@ class Tab:
     def text(self, selector):
         return self.evaluate(f"document.querySelector('{selector}')?.textContent")
 
+    def click(self, selector):
+        self.evaluate(f"document.querySelector('{selector}').click()")
+
     def wait_for(self, selector, is_there=True):
         deadline = time.monotonic() + 120
         while (self.text(selector) is not None) != is_there:
@@ -54,29 +57,36 @@ class Tab:
             self.call("Input.dispatchKeyEvent", type=kind, key=key, windowsVirtualKeyCode=code, **options)
 
 
-def press_during_check(tab, presses, line, bursts_left):
-    tab.press("r")
-    tab.press("1")
-    tab.press("f")
+@contextlib.contextmanager
+def during_check(tab, line, bursts_left):
+    """Runs a burst and presses F. Once the check has ended, the page has to show these."""
+    for key in "r1f":
+        tab.press(key)
     tab.wait_for("dialog.opening[open]")
-    for key, options in presses:
-        tab.press(key, **options)
+    yield
     time.sleep(0.5)
     tab.wait_for("dialog.opening", is_there=False)
     shown = (tab.text(".briefing small"), tab.text(".bursts b"))
-    assert shown == (line, bursts_left), f"after {presses}, the page shows {shown}"
+    assert shown == (line, bursts_left), f"the page shows {shown}"
 
 
 def play(tab):
     tab.wait_for(".board")
     tab.press("c")
     tab.wait_for(".cabins")
-    tab.evaluate("document.querySelector('.cabins li:nth-child(14) button').click()")
+    tab.click(".cabins li:nth-child(14) button")
     tab.wait_for(".cabins", is_there=False)
-    press_during_check(tab, [("Escape", {})], ORIGINAL, "8")
-    press_during_check(tab, [("f", {})], ORIGINAL, "9")
-    press_during_check(tab, [("f", {"autoRepeat": True}), ("r", {}), ("Escape", {})], ORIGINAL, "8")
-    press_during_check(tab, [("f", {}), ("f", {})], IMAGE, "10")
+    with during_check(tab, ORIGINAL, "8"):
+        tab.click("dialog.opening button")
+    with during_check(tab, ORIGINAL, "8"):
+        tab.press("f", autoRepeat=True)
+        tab.press("r")
+        tab.press("Escape")
+    with during_check(tab, ORIGINAL, "9"):
+        tab.press("f")
+    with during_check(tab, IMAGE, "10"):
+        tab.press("f")
+        tab.press("f")
 
 
 def main():

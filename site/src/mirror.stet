@@ -37,7 +37,8 @@ pub view MirrorCheck() {
   var is_covered = false
 
   task cover {
-    document.on_click(event => stop_unless_on_mirror(event), capture: true)
+    // The listener lasts as long as the view, and mustn't shut off Cancel.
+    document.on_click(event => if not @is_covered { stop_unless_on_mirror(event) }, capture: true)
     await sleep(dialog_delay)
     @is_covered = true
   }
