@@ -17,7 +17,7 @@ It's written in Stet, whose pages are experimental. It has only been tried in Ch
 
     stet run --watch                  # serves it at http://127.0.0.1:8080
     stet prove --thorough
-    stet test --thorough --scripts    # the page tests need Chromium
+    stet test --thorough --scripts    # needs Chromium, and Python for the script
     stet release                      # writes the site to site/dist
 
 ## The rules
@@ -50,12 +50,13 @@ The brief left these open:
 
 ## The Workshop
 
-The Workshop is reached from the list of cabins. Two rules always hold:
+The Workshop is reached from the list of cabins. Three rules always hold:
 
 - Every cabin that can be played, whether drawn, saved or received, can be won in the par that's
   shown, and in no fewer.
 - Nothing that's made, opened or deleted changes the fifteen cabins, their stars, or the other saved
   cabins.
+- Saving in one tab never loses an unrelated cabin or star from another.
 
 **Drawing.** Start from an empty hull, or from the opening of the cabin in play, a spill included.
 Paint squares by mouse, finger or keyboard, one thing to a square. Undo takes back a stroke. The
@@ -91,22 +92,25 @@ The finer points:
 
 - In the Workshop, 1 to 9 choose a brush, and Z, Ctrl+Z or Command+Z undoes. On the grid, the arrows
   move, and Space or Enter paints. Undo also takes back typing, and brings back a draft that Edit or
-  a fresh start replaced, until the page is reloaded. Tabs share one draft.
+  a fresh start replaced, until the page is reloaded. Tabs share one draft, and another tab's change
+  to it ends Undo.
 - In a text field, Ctrl+Z is the browser's own undo. It goes back through what was typed or pasted
   since anything else, such as a stroke, last changed that field.
 - Outside that lies round a cabin doesn't count toward its size, so indented text can be pasted. If
   it wouldn't fit the grid with that margin, the margin is dropped, but never in the middle of a
   stroke. Moving a whole cabin on the grid doesn't change its squares.
 - Once a draft is saved, it's an edit of that cabin, and Save becomes "Save changes" and "Save as
-  new". A win in it earns stars only while it has the saved cabin's squares.
+  new". A win in it earns stars only while it has the saved cabin's squares. An edit with unchanged
+  squares is played under its saved name until it's saved again.
 - A spill or a received cabin that's saved just after a win keeps that win's stars.
 - A name's characters are Unicode code points, and spaces at its ends are dropped. Save and Copy
   link refuse a bad name. Play calls that cabin "Untitled cabin".
 - A saved cabin or a link is checked afresh each time that it's opened. The slowest check that was
-  found takes a little over two seconds on a desktop. Checks run on another thread, unless its
-  script can't be loaded, and then the page does wait.
-- A link stays in the address until its cabin is saved or left. A copy of one of the fifteen, saved
-  or received, earns none of the 45 stars.
+  found takes about four seconds on a desktop. Checks run on another thread, unless its script can't
+  be loaded, and then the page does wait. A hint in a hard made cabin can take about half a minute.
+- A link stays in the address until its cabin is saved or left, or the Workshop is opened. Following
+  a link in the tab that already has it does nothing, though a reload opens it at its start.
+- A copy of one of the fifteen, saved or received, earns none of the 45 stars.
 - A change to My cabins that the browser wouldn't save lasts until a reload, and is saved with that
   tab's next change there that works. Unsaved stars among the 45 go with its next win among those.
 - That save keeps what other tabs have saved meanwhile, and the better stars. If two tabs changed
@@ -120,9 +124,10 @@ The finer points:
 Mirror, or F, opens the cabin in play flipped left to right, at its start, and drops the bursts so
 far. The name stays, "Mirrored" shows beside the par, and the vents are numbered in reading order.
 Pressing it again returns to the original, at its start. A reload doesn't remember the mirror. The
-Workshop's two rules hold for mirror images, and so do these:
+Workshop's three rules hold for mirror images, and so do these:
 
-- Mirroring twice gives back the very cabin that was in play, where a win earns stars as before.
+- Mirroring twice, however quickly, gives back the very cabin that was in play, where a win earns
+  stars as before.
 - Nothing that's done in a mirror image changes the original, or its stars.
 
 A mirror image keeps stars only if it's saved, and they never count toward the 45. Save adds it to
@@ -157,8 +162,7 @@ These hold for any cabin and any run of bursts. The files named are in site/src/
 Three gaps apply to them all:
 
 - The proofs are about the rules, and not the screen. That a click or a key reaches the right vent
-  or cabin, and that the page shows and stores the rules' answer, is only tested. REVIEWS.md has
-  cases where it doesn't.
+  or cabin, and that the page shows and stores the rules' answer, is only tested.
 - Turning a drawing into text, and text into a cabin, is only tested. Every cabin goes through that
   on its way to being played.
 - They say nothing of code that stops with an error, as it would for a vent that isn't there, or
@@ -199,6 +203,8 @@ In a game:
   burst, and Restart all of them (game.stet).
 - A win earns three stars at par, two at one over and one at two over. Recording it keeps the better
   result for that cabin, and changes no other cabin's (progress.stet).
+- Adding a tab's unsaved wins to the stored results keeps the better of each, and makes none up
+  (progress.stet).
 - A result is recorded only for a game that has been won. The page stores nothing else but the
   sound's switch, the draft and My cabins (session.stet, my_cabins.stet, app.stet).
 
@@ -213,6 +219,9 @@ In the Workshop:
   reason is given is only tested.
 - **Saving, renaming, deleting or winning one saved cabin changes no other.** There are never more
   than 30, and a save is refused for lack of room exactly when it would add a 31st (shelf.stet).
+- Making a tab's unsaved changes on the stored cabins leaves alone every cabin that they aren't
+  about, and removes only those that they delete. A cabin that they save is left out only if the
+  list ends up full (shelf.stet). What they then do to each of their own cabins is only tested.
 - Saving an edit keeps the cabin's stars exactly when its drawing is the same, and a rename always
   does. A win counts only if the saved cabin still has the drawing that was played (shelf.stet).
 - Opening a link stores nothing, and a cabin is deleted only after a question has been answered yes
@@ -245,14 +254,21 @@ proved:
   release. Examples check that the page forecasts the vent that's aimed at.
 - That a win is saved under the right cabin's name, with the bursts that it took, and beside the
   results that were there, even with two tabs open, and that the stars are added up rightly.
+- That each save starts from what's stored at that moment, and includes all that the tab couldn't
+  save before. Two tabs take random turns while storage fills and is freed. A browser has no lock on
+  its storage, so two saves within a few milliseconds of each other could still lose one.
+- That the vent under the pointer is the one that's forecast and run, at random points among four
+  vents that touch.
 - That the page gets each drawn, saved, received or mirrored cabin's par from the check, and never
   shows an old par for a new drawing. The list of My cabins shows the par that was saved.
 - That a made cabin's wins stay out of the 45 stars, even under the name of one of the fifteen.
 - That mirroring twice gives back the same cabin, and that a mirror image's wins and saves leave the
   original alone. A `tested claim` in session.stet checks that an image never has the original's
-  place or id. That all of the fifteen can be mirrored is tested by trying each.
-- Reading a drawing from text, which squares a stroke crosses, Undo in the Workshop, and that a link
-  gives back its name and cabin and can't be read once it's cut short.
+  place or id. That all of the fifteen can be mirrored is tested by trying each. Quick presses are
+  tried in random runs, and test/mirror.py presses during a slow check on the built site.
+- Reading a drawing from text, which squares a stroke crosses, Undo in the Workshop and the
+  browser's own, and that a link gives back its name and cabin and can't be read once it's cut
+  short.
 - All else that the page shows and does: the gauges, the captions, the mouse, keys and touch, and
   the layout in windows as narrow as 280 pixels. The tests read the pieces, arrows and warnings back
   from the canvas's pixels, check random taps against what the caption offered, and play the whole
@@ -267,10 +283,11 @@ The sounds are played in the tests, but nothing checks how they sound, or how th
 
 site/src/rules/ has the rules, with no vars or views, and site/src/art/ draws them. In site/src/,
 session.stet and aim.stet hold the state of play, workshop.stet the draft, and my_cabins.stet what's
-saved. opening.stet and sending.stet bring cabins in and out, mirror.stet flips them, and most of
-the rest are views. To add a cabin, draw it in rules/levels.stet and put its mirror image's par in
-rules/made.tests, and the tests will check both pars. rules/hauling.stet has no code: it says where
-a clump has to go, and rules/clumps.stet is proved against it.
+saved. opening.stet and sending.stet bring cabins in and out, mirror.stet flips them, fields.stet
+keeps the browser's undo in bounds, and most of the rest are views. To add a cabin, draw it in
+rules/levels.stet and put its mirror image's par in rules/made.tests, and the tests will check both
+pars. rules/hauling.stet has no code: it says where a clump has to go, and rules/clumps.stet is
+proved against it.
 
 The page uses Stet's look, icons, dialog, shortcuts and toasts, and extra/undo in the Workshop. It
 leaves these:

@@ -1,5 +1,8 @@
 # Reviews
 
+The five bugs in these two reviews have since been fixed. The owner left their other points as the
+game plays.
+
 ## 2027-01-09, at fcc149e (after Mirror)
 
 Three bugs, all in the page. None was found in the rules, the pars or the flipping. Each was seen on

@@ -72,6 +72,16 @@ test "a win in a changed draft earns nothing for the cabin that was saved" {
   expect tab.is_visible("Spotless!") and saved_cabins(tab) == ["Tea Par 1, 0 stars"]
 }
 
+test "an edit with unchanged squares is played under its saved name until it's saved again" {
+  tab = open_game()
+  save_new(tab, "Tea", corridor)
+  tab.type("Name", "Coffee")
+  tab.click("Play")
+  expect heading(tab)[1] == "Tea"
+  for button in ["Workshop", "Save changes", "Play"] { tab.click(button) }
+  expect heading(tab)[1] == "Coffee"
+}
+
 test "Save as new leaves the original alone, even after an Undo" {
   tab = open_game()
   save_new(tab, "Tea", corridor)

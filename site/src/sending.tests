@@ -81,6 +81,17 @@ test "a reload opens a received cabin again, until the player has left it" {
   expect heading(tab)[1] == "Good morning"
 }
 
+test "following the link that a tab already has does nothing, and the Workshop drops that link" {
+  address = address_for("Tea", corridor)
+  tab = open_fresh(address)
+  tab.press("1")
+  tab.visit(address)
+  wait(400ms)
+  expect gauges(tab)[0] == "2" and tab.address() == address
+  open_workshop(tab)
+  expect tab.address() == "/"
+}
+
 test "a bad link that follows a good one leaves that game" {
   tab = open_fresh(address_for("Tea", corridor))
   tab.visit("/#cabin=x")
