@@ -17,6 +17,7 @@ pub type Action =
   | help
 
 const digits: List<Keys> = ["1", "2", "3", "4", "5", "6", "7", "8", "9"]
+const undo_keys: List<Keys> = ["z", "mod+z"]
 
 const game_shortcuts: List<Command<Action>> = [
   Command { id: :undo, label: "Undo", keys: "z" },
@@ -27,11 +28,7 @@ const game_shortcuts: List<Command<Action>> = [
 
 const workshop_shortcuts = Brush.all.map(brush => {
   Command { id: Action.choose(brush), label: brush.label, keys: digits[Int(brush)] }
-})
-  + [
-    Command { id: Action.undo_stroke, label: "Undo", keys: "z" },
-    Command { id: Action.undo_stroke, label: "Undo", keys: "mod+z" },
-  ]
+}) + undo_keys.map(keys => Command { id: Action.undo_stroke, label: "Undo", keys })
 
 const other_shortcuts: List<Command<Action>> = [
   Command { id: :cabins, label: "Cabins", keys: "c" },

@@ -102,8 +102,9 @@ pub fn Shelf.with_changes(self, changes: [Change]) -> Shelf {
 
   // No cabin is pushed out to make room, and none is turned away while there is some.
   claim every id, _ in @cabins { result.cabins.has(id) == not deletes(changes, id) }
-  claim result.cabins.size == 30
-    or every change in changes { not is_left_out(change, changes, result) }
+  claim result.cabins.size == 30 or every change in changes {
+    change.deed is not :save(_, _) or deletes(changes, change.id) or result.cabins.has(change.id)
+  }
 
   var changed = self
   for change in changes {
@@ -127,17 +128,12 @@ fn deletes(changes: [Change], id: Str) -> Bool {
   changes.any(change => change.id == id and change.deed is :delete)
 }
 
-fn is_left_out(change: Change, changes: [Change], shelf: Shelf) -> Bool {
-  change.deed is :save(_, _) and not deletes(changes, change.id) and not shelf.cabins.has(change.id)
-}
-
 // The names of the cabins that these changes saved, and that the shelf had no room for.
 pub fn Shelf.left_out(self, changes: [Change]) -> List<Name> {
   var names = Map<Text, Name>()
   for change in changes {
-    if is_left_out(change, changes, self) and change.deed is :save(name, _) {
-      names[change.id] = name
-    }
+    if @cabins.has(change.id) or deletes(changes, change.id) { continue }
+    if change.deed is :save(name, _) { names[change.id] = name }
   }
 
   names.values()
