@@ -103,8 +103,8 @@ fn try_point(tab: BrowserTab, x: F64, y: F64) -> (Text?, Text?) {
 test "wherever the pointer is, the vent that's seen there is forecast, and a click runs it" {
   set_time_limit(120s)
   tab = play(huddle)
-  var rng = random.new(1)
-  for i in 0..60 {
+  var rng = random.new(each(0..4))
+  for i in 0..16 {
     // Every other point is in or around a number.
     (_, column, row) = huddled_vents[rng.below(4)]
     (offset, spread) = if i % 2 == 0 { (0.0, 2.0) } else { (-0.42, 0.6) }
