@@ -1,8 +1,8 @@
 import random
 import test_tabs { BrowserTab, css, wait }
 import ./pages {
-  caption, color_on, drawn_rows, finish_burst, gauges, open_cabin, open_game, point_at_square,
-  run_vents, tap_square,
+  caption, click_here, click_square, color_on, drawn_rows, finish_burst, gauges, open_cabin,
+  open_game, point_at_square, press_keys, run_vents, tap_square,
 }
 
 with test_tabs
@@ -27,14 +27,11 @@ test "pointing at a vent's button shows where the ring would stop, and costs not
 
 test "a vent in the picture can be pointed at and clicked, and the floor can't" {
   tab = open_game()
-  point_at_square(tab, 11, 3.0, 3.0)
-  tab.pointer_down()
-  tab.pointer_up()
+  click_square(tab, 11, 3.0, 3.0)
   expect caption(tab) == "" and gauges(tab)[0] == "4"
   point_at_square(tab, 11, 1.0, 3.0)
   expect caption(tab) == first_forecast
-  tab.pointer_down()
-  tab.pointer_up()
+  click_here(tab)
   finish_burst()
   expect gauges(tab) == ["3", "3", "Safe"]
   expect caption(tab) == "Filter 1 would move 4 pieces and filter 3."
@@ -165,7 +162,7 @@ test "however a vent was aimed at, the caption answers what the player asks for 
   tab = open_game()
   tab.set_frame_rate(1)
   open_cabin(tab, "6. The cork")
-  for _ in 0..2 { tab.press("1") }
+  press_keys(tab, "11")
   finish_burst()
   aim_with(tab, pointer, "Fan 2")
   tab.press(key)

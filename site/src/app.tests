@@ -1,6 +1,6 @@
 import test_tabs { css, wait }
 import ./pages {
-  caption, color_on, drawn_rows, finish_burst, gauges, open_cabin, open_game, run_vents,
+  caption, color_on, drawn_rows, finish_burst, gauges, open_cabin, open_game, press_keys, run_vents,
 }
 
 with test_tabs
@@ -131,7 +131,7 @@ test "however narrow the window, nothing on any screen is cut off at the side" {
   // The cabin as it opens, the cards for a win and a loss, and the two dialogs.
   (keys, shown) =
     each(("", ".board"), ("1241332", ".won"), ("2", ".lost"), ("c", ".cabins"), ("?", ".help"))
-  for key in keys.chars { tab.press("{key}") }
+  press_keys(tab, keys)
   finish_burst()
   expect tab.is_visible(css(shown))
   frames = css("html, .game > header, .vent, .tools button, .result, dialog")

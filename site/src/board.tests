@@ -1,8 +1,8 @@
 import random
 import test_tabs { BrowserTab, css }
 import ./pages {
-  caption, finish_burst, gauges, open_game, open_workshop, paste_drawing, point_at_square,
-  tap_square, verdict,
+  caption, click_here, click_square, finish_burst, gauges, play_draft, point_at_square,
+  stars_on_card, tap_square,
 }
 
 with test_tabs
@@ -10,21 +10,6 @@ with test_tabs
 const side_by_side = "#######\n#*.FV@#\n#######"
 const corner_to_corner = "#######\n#*.F..#\n#...V@#\n#######"
 const one_above_the_other = "###\n#*#\n#.#\n#F#\n#V#\n#@#\n###"
-
-fn play(drawing: Str) -> BrowserTab {
-  tab = open_game()
-  tab.set_frame_rate(1)
-  open_workshop(tab)
-  paste_drawing(tab, drawing)
-  expect verdict(tab) == "Par 1"
-  tab.click("Play")
-  tab
-}
-
-fn click_here(tab: BrowserTab) {
-  tab.pointer_down()
-  tab.pointer_up()
-}
 
 // In these tests a square's middle is at whole numbers. A vent's number is 0.42 up and left of it.
 
@@ -38,24 +23,25 @@ test "a vent that touches another is forecast and run from its number, and from 
     (one_above_the_other, 3, 1.0, 3.75),
   )
 
-  tab = play(drawing)
+  tab = play_draft(drawing, 1)
+  tab.set_frame_rate(1)
   point_at_square(tab, columns, x, y)
   expect caption(tab).starts_with("Fan 2 would")
   click_here(tab)
   finish_burst()
-  expect tab.count(css(".result .earned")) == 3 and gauges(tab) == ["2", "0", "Safe"]
+  expect stars_on_card(tab) == 3 and gauges(tab) == ["2", "0", "Safe"]
   tab.click("Play again")
   for _ in 0..2 { tap_square(tab, columns, x, y) }
   finish_burst()
-  expect tab.count(css(".result .earned")) == 3 and gauges(tab) == ["2", "0", "Safe"]
+  expect stars_on_card(tab) == 3 and gauges(tab) == ["2", "0", "Safe"]
 }
 
 test "the vent that it touches is still run from its middle, and from a little way off" {
   (drawing, x, account) =
     each((side_by_side, 3.0, "Filter 1 lost the ring."), (corner_to_corner, 2.4, "Filter 1"))
-  tab = play(drawing)
-  point_at_square(tab, 7, x, 1.0)
-  click_here(tab)
+  tab = play_draft(drawing, 1)
+  tab.set_frame_rate(1)
+  click_square(tab, 7, x, 1.0)
   finish_burst()
   expect caption(tab).starts_with(account) and gauges(tab)[0] == "2"
 }
@@ -102,7 +88,8 @@ fn try_point(tab: BrowserTab, x: F64, y: F64) -> (Text?, Text?) {
 
 test "wherever the pointer is, the vent that's seen there is forecast, and a click runs it" {
   set_time_limit(120s)
-  tab = play(huddle)
+  tab = play_draft(huddle, 1)
+  tab.set_frame_rate(1)
   var rng = random.new(each(0..4))
   for i in 0..16 {
     // Every other point is in or around a number.
@@ -116,7 +103,8 @@ test "wherever the pointer is, the vent that's seen there is forecast, and a cli
 
 test "a click runs the vent that's forecast, even a fraction of a pixel from where that changes" {
   set_time_limit(120s)
-  tab = play(huddle)
+  tab = play_draft(huddle, 1)
+  tab.set_frame_rate(1)
 
   // In this window the edges of squares fall between pixels.
   tab.resize(397, 800)

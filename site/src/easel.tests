@@ -1,7 +1,7 @@
 import random
 import test_tabs { BrowserTab, css, wait }
 import ./pages {
-  color_on, corridor, drawn_rows, open_game, open_workshop, paint_square, paste_drawing,
+  color_on, corridor, drawn_rows, open_draft, open_game, open_workshop, paint_square, paste_over,
   point_at_square, verdict,
 }
 import ./rules/drawing { Drawing }
@@ -9,17 +9,10 @@ import ./rules/grid { Direction, Square }
 
 with test_tabs
 
-fn open_on(text: Str) -> BrowserTab {
-  tab = open_game()
-  open_workshop(tab)
-  paste_drawing(tab, text)
-  tab
-}
-
 fn row(tab: BrowserTab, number: Int) -> Text { tab.value("As text").lines()[number - 1] }
 
 test "each brush paints its own thing, in place of what was there, and the canvas shows it" {
-  tab = open_on("#############\n#ooooooooooo#\n#############")
+  tab = open_draft("#############\n#ooooooooooo#\n#############")
   for i, brush in [
     "Wall", "Floor", "Hatch", "Fan", "Filter", "Crumb", "Droplet", "Ring", "Outside",
   ] {
@@ -63,7 +56,7 @@ test "on a phone a finger paints down the grid without scrolling, and two don't 
 }
 
 test "a cabin can be painted by the keys alone" {
-  tab = open_on("#######\n#.....#\n#######")
+  tab = open_draft("#######\n#.....#\n#######")
   tab.focus(css(".easel"))
   for key in ["5", "space", "right", "right", "6", "enter", "right", "7", "space", "z"] {
     tab.press(key)
@@ -75,13 +68,13 @@ test "a cabin can be painted by the keys alone" {
 }
 
 test "a digit or a z that's typed in the text is only text" {
-  tab = open_on("")
+  tab = open_draft("")
   tab.type("As text", "2z")
   expect tab.value("As text") == "2z" and tab.attribute("Wall", "aria-pressed") == "true"
 }
 
 test "Undo takes back a paste, and brings back a draft that a fresh start replaced" {
-  tab = open_on(corridor)
+  tab = open_draft(corridor)
   tab.paste("As text", "x")
   tab.click("An empty hull")
   tab.click("Undo")
@@ -91,7 +84,7 @@ test "Undo takes back a paste, and brings back a draft that a fresh start replac
 }
 
 test "painting goes on during a check, and the answer is about the last stroke" {
-  tab = open_on(corridor)
+  tab = open_draft(corridor)
   wait(each(0ms, 155ms))
   expect tab.is_visible("Checking…")
   paint_square(tab, "Wall", 2, 3)
@@ -99,14 +92,14 @@ test "painting goes on during a check, and the answer is about the last stroke" 
 }
 
 test "a leak and an unknown symbol are marked in red" {
-  tab = open_on("##.####\n#F.*x@#\n#######")
+  tab = open_draft("##.####\n#F.*x@#\n#######")
   wait(400ms)
   expect [(2.5, 0.07), (4.5, 1.07), (2.5, 1.07)].map(((x, y)) => color_on(tab, 13, x, y).r > 240)
     == [true, true, false]
 }
 
 test "two tabs share the draft, and Undo in one can't erase the other's stroke" {
-  (first, second) = (open_on(corridor), open_game())
+  (first, second) = (open_draft(corridor), open_game())
   open_workshop(second)
   paint_square(second, "Droplet", 2, 3)
   expect verdict(first) == "Par 1" and row(first, 2) == "#Fo*.@#" and first.is_disabled("Undo")
@@ -117,7 +110,7 @@ const too_wide = " #############\n##F.*......@.#\n #...........#\n #############
 const seven_by_nine = "#######\n#F.*.@#\n{"#.....#\n".repeat(6)}#######"
 
 test "a click that erases a stray wall erases no other, though the mouse moves a pixel" {
-  tab = open_on(too_wide)
+  tab = open_draft(too_wide)
   tab.click("Outside")
   point_at_square(tab, 13, 0.0, 1.0)
   tab.pointer_down()
@@ -129,7 +122,7 @@ test "a click that erases a stray wall erases no other, though the mouse moves a
 }
 
 test "a drag that erases a stray row leaves the row below it" {
-  tab = open_on("###\n{seven_by_nine}")
+  tab = open_draft("###\n{seven_by_nine}")
   tab.click("Outside")
   point_at_square(tab, 13, 0.0, 0.0)
   tab.pointer_down()
@@ -141,14 +134,13 @@ test "a drag that erases a stray row leaves the row below it" {
 test "any stroke paints just the squares that it crosses, as they were shown when it began" {
   set_time_limit(120s)
   var rng = random.new(1)
-  tab = open_on("")
+  tab = open_draft("")
   tab.set_frame_rate(1)
   tab.click("Outside")
   for (columns, rows) in [(12, 8), (13, 8), (12, 9), (13, 9), (15, 11)] {
     // A block of floor, with a stray wall at its top left corner.
     text = "#\n" + " {".".repeat(columns)}\n".repeat(rows)
-    tab.press_in("As text", "ctrl+a")
-    tab.paste("As text", text)
+    paste_over(tab, text)
     var expected = Drawing.of(text), square = Square { x: 0, y: 0 }
     for step in 0..7 {
       point_at_square(tab, 13, F64(square.x), F64(square.y))
@@ -164,7 +156,7 @@ test "any stroke paints just the squares that it crosses, as they were shown whe
 }
 
 test "the picture holds still until the stroke ends" {
-  tab = open_on(too_wide)
+  tab = open_draft(too_wide)
   tab.click("Outside")
   point_at_square(tab, 13, 0.0, 1.0)
   tab.pointer_down()
@@ -175,7 +167,7 @@ test "the picture holds still until the stroke ends" {
 }
 
 test "the grid holds still during a stroke that the browser won't save, which it then says" {
-  tab = open_on(corridor)
+  tab = open_draft(corridor)
   tab.resize(1120, 600)
   tab.set_storage_full(true)
   point_at_square(tab, 13, 3.0, 4.0)
@@ -187,7 +179,7 @@ test "the grid holds still during a stroke that the browser won't save, which it
 }
 
 test "Space that's held down erases only the stray wall" {
-  tab = open_on(too_wide)
+  tab = open_draft(too_wide)
   for key in ["9", "left"] { tab.press_in(css(".easel"), key) }
   tab.key_down("space")
   tab.key_repeat("space")
@@ -196,7 +188,7 @@ test "Space that's held down erases only the stray wall" {
 }
 
 test "a stroke doesn't paint back what Undo took away in the middle of it" {
-  tab = open_on(corridor)
+  tab = open_draft(corridor)
   tab.click("Crumb")
   point_at_square(tab, 13, 1.0, 4.0)
   tab.pointer_down()

@@ -1,14 +1,14 @@
 import test_tabs { css, role }
-import ./pages { caption, finish_burst, gauges, open_cabin, open_game, open_workshop }
+import ./pages { caption, finish_burst, gauges, open_cabin, open_game, open_workshop, press_keys }
 
 with test_tabs
 
 test "a whole cabin can be played by the keys" {
   tab = open_game()
   open_cabin(tab, "2. Mind the ring")
-  for key in ["1", "1", "z", "z", "2", "r", "h"] { tab.press(key) }
+  press_keys(tab, "11zz2rh")
   expect caption(tab) == "Try Fan 2. You can win in 3 more bursts."
-  for key in ["2", "1", "1"] { tab.press(key) }
+  press_keys(tab, "211")
   finish_burst()
   expect tab.is_visible("Spotless!")
   tab.press("z")

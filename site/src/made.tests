@@ -1,30 +1,20 @@
-import test_tabs { BrowserTab, css, wait }
+import test_tabs { css, wait }
 import ./pages {
-  caption, color_on, corridor, drawn_rows, gauges, heading, open_cabin, open_game, open_workshop,
-  paint_square, paste_drawing, run_vents, verdict,
+  caption, color_on, corridor, drawn_rows, gauges, heading, open_cabin, open_draft, open_game,
+  open_workshop, paint_square, paste_over, play_draft, press_keys, run_vents, stars_on_card,
+  verdict,
 }
 
 with test_tabs
 
-fn play(tab: BrowserTab, text: Str, par: Str) {
-  paste_drawing(tab, text)
-  expect verdict(tab) == par
-  tab.click("Play")
-
-  // The pointer moves away, so that no forecast is shown.
-  tab.hover(css("h1"))
-}
-
 test "a made cabin is won for three stars, which aren't kept, and leads back to the Workshop" {
-  tab = open_game()
-  open_workshop(tab)
-  play(tab, corridor, "Par 1")
+  tab = play_draft(corridor, 1)
   expect gauges(tab) == ["3", "1", "Safe"]
   tab.hover("Filter 1")
   expect caption(tab) == "Filter 1 would move 2 pieces and filter 1."
   run_vents(tab, ["Filter 1"])
   expect tab.texts(css(".result p")) == ["Clean in 1 burst. It can't be done in fewer."]
-  expect tab.count(css(".result .earned")) == 3 and tab.stored_keys(:local) == ["draft"]
+  expect stars_on_card(tab) == 3 and tab.stored_keys(:local) == ["draft"]
   tab.click("To the Workshop")
   expect tab.is_visible("Par 1") and tab.value("As text") == corridor
 }
@@ -34,7 +24,7 @@ test "nothing can be done with a drawing until its par is shown" {
   open_workshop(tab)
   buttons: List<Text> = ["Play", "Save", "Copy link"]
   for (text, is_off) in [(corridor, false), ("#######\n#F.*@.#\n#######", true), ("#F*@#", true)] {
-    paste_drawing(tab, text)
+    paste_over(tab, text)
     expect buttons.all(button => tab.is_disabled(button))
     wait(400ms)
     expect buttons.all(button => tab.is_disabled(button) == is_off)
@@ -44,7 +34,7 @@ test "nothing can be done with a drawing until its par is shown" {
 test "the cork can be changed and played, and is itself left as it was" {
   tab = open_game()
   open_cabin(tab, "6. The cork")
-  for key in ["1", "1", "2", "4"] { tab.press(key) }
+  press_keys(tab, "1124")
   open_workshop(tab)
   tab.click(css(".starts button", showing: "The cork"))
   paint_square(tab, "Floor", 4, 5)
@@ -52,7 +42,7 @@ test "the cork can be changed and played, and is itself left as it was" {
   tab.click("Play")
   expect gauges(tab)[0] == "5"
   run_vents(tab, ["Fan 3", "Fan 2", "Filter 4"])
-  expect tab.count(css(".result .earned")) == 3
+  expect stars_on_card(tab) == 3
   tab.click("Workshop")
   tab.click("Undo")
   expect verdict(tab) == "Par 4"
@@ -74,19 +64,17 @@ const winding = """
   """
 
 test "seven bursts are the most, and a hint finds them" {
-  tab = open_game()
-  open_workshop(tab)
-  paste_drawing(tab, winding)
+  tab = open_draft(winding)
   expect verdict(tab) == "No win in 7 bursts or fewer"
-  play(tab, winding.replace("*.", ".*"), "Par 7")
+  paste_over(tab, winding.replace("*.", ".*"))
+  expect verdict(tab) == "Par 7"
+  tab.click("Play")
   tab.click("Hint")
   expect gauges(tab)[0] == "9" and caption(tab) == "Try Filter 1. You can win in 7 more bursts."
 }
 
 test "a crumb and a droplet that touch start as one clump, and margins aren't played" {
-  tab = open_game()
-  open_workshop(tab)
-  play(tab, "\n  ########\n  #F*o..@#\n  ########", "Par 1")
+  tab = play_draft("\n  ########\n  #F*o..@#\n  ########", 1)
   wait(400ms)
   expect drawn_rows(tab, 8, 3) == [".*o..@"]
   bond = color_on(tab, 8, 3.0, 1.3)

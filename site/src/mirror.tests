@@ -1,36 +1,17 @@
 import random
-import test_tabs { BrowserTab, becomes_true, css, wait }
+import test_tabs { BrowserTab, css, wait }
 import ./pages {
-  address_for, caption, copy_address, corridor, drawn_rows, finish_burst, gauges, has_toast,
-  heading, open_cabin, open_fresh, open_game, open_workshop, play_saved, run_vents, save_new,
-  saved_cabins, verdict,
+  address_for, caption, click_here, copy_address, corridor, drawing_in_play, drawn_rows,
+  finish_burst, gauges, has_toast, heading, open_cabin, open_fresh, open_game, open_spill,
+  open_workshop, play_saved, press_keys, run_vents, save_new, saved_cabins, stars_on_card, tea,
+  verdict,
 }
-import ./rules/link
 
 with test_tabs
-
-const tea = "#######\n#F.*.@#\n#..####\n####"
 
 fn press_mirror(tab: BrowserTab) {
   tab.click("Mirror")
   wait(400ms)
-}
-
-fn press_keys(tab: BrowserTab, keys: Str) {
-  for key in keys.chars {
-    tab.press("{key}")
-    wait(400ms)
-  }
-
-  finish_burst()
-}
-
-fn stars_on_card(tab: BrowserTab) -> Int { tab.count(css(".result .earned")) }
-
-// The rows of the cabin in play, as its link has them.
-fn rows_in_play(tab: BrowserTab) -> List<Text> {
-  (_, drawing) = link.unpack(copy_address(tab)[2..]) else panic("the page reads its own links")
-  drawing.lines().map(row => Text(row))
 }
 
 test "a mirror image is won for three stars, which aren't kept, and a reload forgets it" {
@@ -38,7 +19,7 @@ test "a mirror image is won for three stars, which aren't kept, and a reload for
   press_mirror(tab)
   expect heading(tab) == ["Par 2 · Mirrored", "Good morning"]
   expect tab.has_text(css(".briefing p"), "Breakfast is loose!")
-  expect rows_in_play(tab)[3] == "#.@...*..F#"
+  expect drawing_in_play(tab).lines()[3] == "#.@...*..F#"
   expect drawn_rows(tab, 11, 7) == ["......*..", "....*...o", ".@...*...", "...*.....", ".......o."]
   run_vents(tab, ["Filter 1", "Filter 1"])
   expect stars_on_card(tab) == 3 and saved_cabins(tab) == [] and tab.stored_keys(:local) == []
@@ -53,11 +34,14 @@ test "F mirrors the cabin, and its vents are numbered afresh" {
   open_cabin(tab, "3. Round the table")
   expect tab.texts(css(".vent span")) == ["Fan", "Filter", "Fan"]
   press_keys(tab, "f")
+  wait(400ms)
   expect tab.texts(css(".vent span")) == ["Fan", "Fan", "Filter"]
-  expect rows_in_play(tab)[5] == "##V*.*..F##"
+  expect drawing_in_play(tab).lines()[5] == "##V*.*..F##"
   press_keys(tab, "233")
+  finish_burst()
   expect stars_on_card(tab) == 3
   press_keys(tab, "f")
+  wait(400ms)
   expect heading(tab)[0] == "Cabin 3 of 15 · Par 3" and stars_on_card(tab) == 0
 }
 
@@ -71,8 +55,9 @@ test "each press drops the bursts, and the second gives back a cabin that earns 
     expect heading(tab)[0] == line and gauges(tab)[0] == "5" and tab.is_disabled("Undo")
   }
 
-  expect rows_in_play(tab)[2] == "#F...#....#"
+  expect drawing_in_play(tab).lines()[2] == "#F...#....#"
   press_keys(tab, "211")
+  finish_burst()
   tab.click("Cabins")
   expect tab.is_visible("3 of 45 stars") and tab.count(css(".cabins li:nth-child(2) .earned")) == 3
 }
@@ -87,7 +72,7 @@ test "the Workshop takes the image as it's shown, and saves it apart from the or
   expect tab.value("As text") == "#######\n#@.*.F#\n####..#\n   ####" and verdict(tab) == "Par 1"
   tab.click("Save")
   play_saved(tab, 1)
-  expect rows_in_play(tab).join("\n") == tea and saved_cabins(tab).size == 2
+  expect drawing_in_play(tab) == tea and saved_cabins(tab).size == 2
 }
 
 test "a saved image is a new cabin with its own stars, even if it looks just like the original" {
@@ -96,11 +81,13 @@ test "a saved image is a new cabin with its own stars, even if it looks just lik
   play_saved(tab, 1)
   press_mirror(tab)
   press_keys(tab, "1")
+  finish_burst()
   expect saved_cabins(tab) == ["Tea Par 1, 0 stars"]
   tab.click("Save")
   expect saved_cabins(tab) == ["Tea Par 1, 0 stars", "Tea Par 1, 3 stars"]
   expect tab.is_disabled("Saved") and heading(tab) == ["Par 1 · Mirrored", "Tea"]
   press_keys(tab, "f1")
+  finish_burst()
   expect saved_cabins(tab) == ["Tea Par 1, 3 stars", "Tea Par 1, 3 stars"]
   expect tab.is_visible("Workshop")
   play_saved(tab, 2)
@@ -112,8 +99,10 @@ test "an image's link opens an ordinary cabin" {
   open_cabin(tab, "5. End on")
   press_mirror(tab)
   friend = open_fresh(copy_address(tab))
-  expect heading(friend) == ["Par 3", "End on"] and rows_in_play(friend)[3] == "#..o..=..F#"
+  expect heading(friend) == ["Par 3", "End on"]
+    and drawing_in_play(friend).lines()[3] == "#..o..=..F#"
   press_keys(friend, "122")
+  finish_burst()
   expect stars_on_card(friend) == 3
 }
 
@@ -147,6 +136,7 @@ test "the image that needs eight bursts can be played, saved and sent" {
 test "an image with no win isn't opened, and the game goes on as it was" {
   tab = open_fresh(address_for("Tea", "######\n#.*.@#\n#..#.#\n#..F.#\n######"))
   press_keys(tab, "1f")
+  finish_burst()
   expect has_toast(tab, "“Tea” can't be played in the mirror. No win in 7 bursts or fewer.")
   expect heading(tab) == ["Par 1", "Tea"] and stars_on_card(tab) == 3
 }
@@ -161,20 +151,18 @@ test "a received cabin keeps its link in the mirror, even once the image is save
   press_mirror(tab)
   tab.reload()
   wait(400ms)
-  expect heading(tab) == ["Par 1", "Tea"] and rows_in_play(tab).join("\n") == corridor
+  expect heading(tab) == ["Par 1", "Tea"] and drawing_in_play(tab) == corridor
 }
 
 test "a spill comes back from the mirror as the same spill" {
   set_time_limit(120s)
   tab = open_game()
-  tab.click("Cabins")
-  tab.click(css(".surprise"))
-  expect becomes_true(10s, () => heading(tab)[1] == "Surprise spill")
-  (line, rows) = (heading(tab)[0], rows_in_play(tab))
+  open_spill(tab)
+  (line, drawing) = (heading(tab)[0], drawing_in_play(tab))
   press_mirror(tab)
-  expect heading(tab)[0].ends_with("Mirrored") and rows_in_play(tab) != rows
+  expect heading(tab)[0].ends_with("Mirrored") and drawing_in_play(tab) != drawing
   press_mirror(tab)
-  expect heading(tab) == [line, "Surprise spill"] and rows_in_play(tab) == rows
+  expect heading(tab) == [line, "Surprise spill"] and drawing_in_play(tab) == drawing
 }
 
 test "choosing a cabin leaves the mirror, and F does nothing in the Workshop" {
@@ -183,6 +171,7 @@ test "choosing a cabin leaves the mirror, and F does nothing in the Workshop" {
   open_cabin(tab, "6. The cork")
   open_workshop(tab)
   press_keys(tab, "f")
+  wait(400ms)
   tab.click("Back to the game")
   expect heading(tab) == ["Cabin 6 of 15 · Par 4", "The cork"]
   press_mirror(tab)
@@ -212,10 +201,7 @@ fn press_by(tab: BrowserTab, press: Press) {
   match press {
     :key => tab.press("f")
     :enter => tab.press("enter")
-    :click => {
-      tab.pointer_down()
-      tab.pointer_up()
-    }
+    :click => click_here(tab)
   }
 }
 
@@ -254,7 +240,7 @@ test "however Mirror is pressed, and however quickly, every second press gives t
   var rng = random.new(Int(source)), presses = 0
   tab = open_from(source)
   tab.set_frame_rate(1)
-  (lines, address, rows) = (heading(tab), tab.address(), rows_in_play(tab))
+  (lines, address, drawing) = (heading(tab), tab.address(), drawing_in_play(tab))
   tab.hover("Mirror")
   tab.focus("Mirror")
   for burst in [2, 3, 1, 4, 2] {
@@ -273,8 +259,9 @@ test "however Mirror is pressed, and however quickly, every second press gives t
   }
 
   // It's the very cabin, where a win earns what it did before.
-  expect rows_in_play(tab) == rows and tab.address() == address
+  expect drawing_in_play(tab) == drawing and tab.address() == address
   press_keys(tab, "11")
+  finish_burst()
   expect (tab.stored(:local, "progress") is not none) == (source == :listed)
   expect saved_cabins(tab) == if source == :saved { ["Tea Par 1, 3 stars"] } else { [] }
 }
@@ -286,7 +273,7 @@ test "during the check nothing else acts on the game, and Escape leaves it as it
   tab.hover("Restart")
   tab.focus("Undo")
   tab.press("f")
-  press_by(tab, :click)
+  click_here(tab)
   for key in ["2", "z", "c", "escape"] { tab.press(key) }
   wait(5s)
   expect heading(tab)[0] == "Cabin 12 of 15 · Par 6" and gauges(tab)[0] == "7"

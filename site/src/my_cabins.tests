@@ -1,8 +1,9 @@
 import json
-import test_tabs { BrowserTab, becomes_true, css, wait }
+import test_tabs { BrowserTab, css, wait }
 import ./pages {
-  corridor, finish_burst, gauges, has_toast, heading, open_game, open_workshop, paint_square,
-  paste_drawing, play_saved, run_vents, save_new, saved_cabins, verdict,
+  click_here, corridor, gauges, has_toast, heading, open_game, open_spill, open_workshop,
+  paint_square, paste_over, play_draft, play_saved, press_keys, run_vents, save_new, saved_cabins,
+  verdict, win_by_hints,
 }
 import ./rules/made { made_level }
 
@@ -32,11 +33,7 @@ test "a saved cabin keeps its own stars, even under the name of one of the fifte
 
 test "a draft that's saved in the middle of its game earns stars, even by way of the mirror" {
   set_time_limit(120s)
-  tab = open_game()
-  open_workshop(tab)
-  paste_drawing(tab, corridor)
-  expect verdict(tab) == "Par 1"
-  tab.click("Play")
+  tab = play_draft(corridor, 1)
   is_mirrored = each(false, true)
   if is_mirrored { tab.press("f") }
   wait(400ms)
@@ -85,12 +82,12 @@ test "an edit with unchanged squares is played under its saved name until it's s
 test "Save as new leaves the original alone, even after an Undo" {
   tab = open_game()
   save_new(tab, "Tea", corridor)
-  paste_drawing(tab, long_corridor)
+  paste_over(tab, long_corridor)
   tab.type("Name", "Toast")
   wait(400ms)
   tab.click("Save as new")
   expect saved_cabins(tab) == ["Tea Par 1, 0 stars", "Toast Par 2, 0 stars"]
-  for _ in 0..2 { tab.click("Undo") }
+  tab.click("Undo")
   expect verdict(tab) == "Par 1"
   tab.click("Save changes")
   expect saved_cabins(tab) == ["Tea Par 1, 0 stars", "Toast Par 1, 0 stars"]
@@ -169,7 +166,7 @@ test "a save keeps what another tab stored while this one was frozen" {
   missed.save("other", "Tea", made_level("", corridor, 1))
   tab.store(:local, "cabins", json.encode(missed), is_heard: false)
   tab.store(:local, "progress", `{"best":{"Mind the ring":3}}`, is_heard: false)
-  for _ in 0..2 { tab.press("1") }
+  press_keys(tab, "11")
   expect tab.stored(:local, "progress") == `{"best":{"Mind the ring":3,"Good morning":2}}`
   save_new(tab, "Toast", corridor)
   expect stored_names(tab) == ["Tea", "Toast"]
@@ -186,16 +183,8 @@ test "a spill can be saved after it's won, and keeps its stars" {
   set_time_limit(120s)
   tab = open_game()
   expect tab.count(css(".offers button"), showing: "Save") == 0
-  tab.click("Cabins")
-  tab.click(css(".surprise"))
-  expect becomes_true(10s, () => heading(tab)[1] == "Surprise spill")
-  while not tab.is_disabled("Hint") {
-    tab.click("Hint")
-    wait(1s)
-    tab.click(css(".hinted"))
-  }
-
-  finish_burst()
+  open_spill(tab)
+  win_by_hints(tab)
   tab.click("Save")
   expect tab.is_disabled("Saved")
     and saved_cabins(tab) == ["Surprise spill {heading(tab)[0]}, 3 stars"]
@@ -231,11 +220,7 @@ test "a double click opens a saved cabin, and Escape during its check doesn't" {
   expect heading(tab)[1] == "Good morning"
   tab.click("Cabins")
   tab.hover(css(".mine li > button"))
-  for _ in 0..2 {
-    tab.pointer_down()
-    tab.pointer_up()
-  }
-
+  for _ in 0..2 { click_here(tab) }
   wait(400ms)
   expect heading(tab)[1] == "Tea"
 }

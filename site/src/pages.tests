@@ -1,5 +1,5 @@
 // What the page tests share.
-import test_tabs { BrowserTab, TestColor, css, open_tab, wait }
+import test_tabs { BrowserTab, TestColor, becomes_true, css, open_tab, wait }
 import ./rules/link
 
 // Few frames, so that waiting is quick.
@@ -15,7 +15,15 @@ pub fn open_cabin(tab: BrowserTab, title: Str) {
   tab.click(css(".cabins li button", text: title))
 }
 
+// Each character is a key, as in "211".
+pub fn press_keys(tab: BrowserTab, keys: Str) {
+  for key in keys.chars { tab.press("{key}") }
+}
+
 pub fn finish_burst() { wait(1400ms) }
+
+// So that no forecast is shown.
+fn point_away(tab: BrowserTab) { tab.hover(css("h1")) }
 
 pub fn run_vents(tab: BrowserTab, names: [Str]) {
   for name in names {
@@ -23,8 +31,7 @@ pub fn run_vents(tab: BrowserTab, names: [Str]) {
     finish_burst()
   }
 
-  // The pointer moves away, so that no forecast is shown.
-  tab.hover(css("h1"))
+  point_away(tab)
   wait(400ms)
 }
 
@@ -33,6 +40,8 @@ pub fn gauges(tab: BrowserTab) -> List<Text> { tab.texts(css(".gauges dd")) }
 
 pub fn caption(tab: BrowserTab) -> Text { tab.texts(css(".caption")).join("") }
 
+pub fn stars_on_card(tab: BrowserTab) -> Int { tab.count(css(".result .earned")) }
+
 fn square_side(tab: BrowserTab, columns: Int) -> F64 {
   tab.bounding_box(css("#board")).width / F64(columns)
 }
@@ -40,6 +49,17 @@ fn square_side(tab: BrowserTab, columns: Int) -> F64 {
 pub fn point_at_square(tab: BrowserTab, columns: Int, x: F64, y: F64) {
   side = square_side(tab, columns)
   tab.point_at(css("#board"), (x + 0.5) * side, (y + 0.5) * side)
+}
+
+// Clicks wherever the pointer is.
+pub fn click_here(tab: BrowserTab) {
+  tab.pointer_down()
+  tab.pointer_up()
+}
+
+pub fn click_square(tab: BrowserTab, columns: Int, x: F64, y: F64) {
+  point_at_square(tab, columns, x, y)
+  click_here(tab)
 }
 
 pub fn tap_square(tab: BrowserTab, columns: Int, x: F64, y: F64) {
@@ -87,9 +107,30 @@ pub fn open_workshop(tab: BrowserTab) {
 // The smallest of cabins, which Filter 1 wins in one burst.
 pub const corridor = "#######\n#F.*.@#\n#######"
 
-pub fn paste_drawing(tab: BrowserTab, text: Str) {
-  tab.type("As text", "")
-  tab.paste("As text", text)
+// This is won in the same way, and its last row is short.
+pub const tea = "#######\n#F.*.@#\n#..####\n####"
+
+// Replaces all of a field's text, in one step for any undo.
+pub fn paste_over(tab: BrowserTab, text: Str, field: Str = "As text") {
+  tab.press_in(field, "ctrl+a")
+  tab.paste(field, text)
+}
+
+// A new tab, in the Workshop, with this text as its draft.
+pub fn open_draft(text: Str) -> BrowserTab {
+  tab = open_game()
+  open_workshop(tab)
+  paste_over(tab, text)
+  tab
+}
+
+// A new tab that plays this drawing from the Workshop, unsaved.
+pub fn play_draft(text: Str, par: Int) -> BrowserTab {
+  tab = open_draft(text)
+  expect verdict(tab) == "Par {par}"
+  tab.click("Play")
+  point_away(tab)
+  tab
 }
 
 // What the Workshop says once any check is over.
@@ -101,20 +142,38 @@ pub fn verdict(tab: BrowserTab) -> Text {
 // Clicks a square of the Workshop's grid. Rows and columns count from 1, as a player's do.
 pub fn paint_square(tab: BrowserTab, brush: Str, row: Int, column: Int) {
   tab.click(brush)
-  point_at_square(tab, 13, F64(column - 1), F64(row - 1))
-  tab.pointer_down()
-  tab.pointer_up()
+  click_square(tab, 13, F64(column - 1), F64(row - 1))
 }
 
 // The small line above the cabin's name, and the name.
 pub fn heading(tab: BrowserTab) -> List<Text> { tab.texts(css(".briefing small, .briefing h2")) }
+
+pub fn ask_for_spill(tab: BrowserTab) {
+  tab.click("Cabins")
+  tab.click(css(".surprise"))
+}
+
+pub fn open_spill(tab: BrowserTab) {
+  ask_for_spill(tab)
+  expect becomes_true(10s, () => heading(tab)[1] == "Surprise spill")
+}
+
+pub fn win_by_hints(tab: BrowserTab) {
+  while not tab.is_disabled("Hint") {
+    tab.click("Hint")
+    wait(1s)
+    tab.click(css(".hinted"))
+  }
+
+  finish_burst()
+}
 
 // Makes a cabin in the Workshop, and stays there.
 pub fn save_new(tab: BrowserTab, name: Str, text: Str) {
   open_workshop(tab)
   tab.click("An empty hull")
   tab.type("Name", name)
-  paste_drawing(tab, text)
+  paste_over(tab, text)
   wait(400ms)
   tab.click("Save")
 }
@@ -158,3 +217,9 @@ pub fn open_fresh(address: Str) -> BrowserTab {
 }
 
 pub fn address_for(name: Str, drawing: Str) -> Text { "/#{link.fragment_for(name, drawing)}" }
+
+// The drawing of the cabin in play, as its link has it.
+pub fn drawing_in_play(tab: BrowserTab) -> Text {
+  (_, drawing) = link.unpack(copy_address(tab)[2..]) else panic("the page reads its own links")
+  drawing
+}

@@ -1,13 +1,12 @@
 import test_tabs { BrowserTab, css, open_blank_tab, wait }
 import ./pages {
-  drawn_rows, finish_burst, gauges, open_cabin, open_game, point_at_square, run_vents,
+  click_square, drawn_rows, finish_burst, gauges, heading, open_cabin, open_game, press_keys,
+  run_vents, stars_on_card,
 }
 
 with test_tabs
 
 fn card(tab: BrowserTab) -> List<Text> { tab.texts(css(".result h2, .result p")) }
-
-fn stars_on_card(tab: BrowserTab) -> Int { tab.count(css(".result .earned")) }
 
 test "a win at par earns three stars, and Enter goes on to the next cabin" {
   tab = open_game()
@@ -15,8 +14,7 @@ test "a win at par earns three stars, and Enter goes on to the next cabin" {
   expect card(tab) == ["Spotless!", "Clean in 2 bursts. It can't be done in fewer."]
   expect stars_on_card(tab) == 3 and tab.is_disabled("Filter 1")
   tab.press("enter")
-  expect tab.texts(css(".briefing small, .briefing h2"))
-    == ["Cabin 2 of 15 · Par 3", "Mind the ring"]
+  expect heading(tab) == ["Cabin 2 of 15 · Par 3", "Mind the ring"]
   expect gauges(tab) == ["5", "3", "Safe"] and card(tab) == []
 }
 
@@ -112,9 +110,7 @@ test "each filter counts its own catch, and is the one that's run from the pictu
   open_cabin(tab, "6. The cork")
   run_vents(tab, ["Filter 1", "Filter 1", "Fan 2"])
   expect tab.texts(css(".vent small")) == ["2 caught", "0 caught"]
-  point_at_square(tab, 11, 7.0, 5.0)
-  tab.pointer_down()
-  tab.pointer_up()
+  click_square(tab, 11, 7.0, 5.0)
   finish_burst()
   expect tab.texts(css(".vent small")) == ["2 caught", "2 caught"] and card(tab)[0] == "Spotless!"
 }
@@ -130,12 +126,12 @@ test "two tabs that play at once each keep the other's wins, and the better resu
   (first, second) = (open_game(), open_game())
   open_cabin(first, "3. Round the table")
   open_cabin(second, "3. Round the table")
-  for key in ["2", "1"] { first.press(key) }
-  for key in ["1", "2", "2", "1"] { second.press(key) }
+  press_keys(first, "21")
+  press_keys(second, "1221")
   first.press("2")
   second.press("2")
   open_cabin(second, "1. Good morning")
-  for key in ["1", "1"] { second.press(key) }
+  press_keys(second, "11")
   finish_burst()
   expect first.stored(:local, "progress") == `{"best":{"Round the table":3,"Good morning":2}}`
   first.click("Cabins")

@@ -1,7 +1,8 @@
-import test_tabs { becomes_true, css, wait }
+import test_tabs { css, wait }
 import ./pages {
-  address_for, copy_address, corridor, drawn_rows, gauges, has_toast, heading, open_cabin,
-  open_fresh, open_game, open_workshop, paste_drawing, run_vents, save_new, saved_cabins,
+  address_for, copy_address, corridor, drawing_in_play, drawn_rows, gauges, has_toast, heading,
+  open_cabin, open_draft, open_fresh, open_game, open_spill, open_workshop, run_vents, save_new,
+  saved_cabins,
 }
 
 with test_tabs
@@ -38,10 +39,8 @@ test "a link that's no good gets a message, and the game opens as usual" {
 test "a spill's link holds its opening, whatever has been run since" {
   set_time_limit(120s)
   tab = open_game()
-  tab.click("Cabins")
-  tab.click(css(".surprise"))
-  expect becomes_true(10s, () => heading(tab)[1] == "Surprise spill")
-  (_, drawing) = link.unpack(copy_address(tab)[2..]) else panic("the page reads its own links")
+  open_spill(tab)
+  drawing = drawing_in_play(tab)
   (columns, rows) = (drawing.lines().map(row => row.size).max() else 0, drawing.lines().size)
   wait(400ms)
   (pieces, figures) = (drawn_rows(tab, columns, rows), gauges(tab))
@@ -61,9 +60,7 @@ test "a win in a link to one of the fifteen earns none of the 45 stars" {
 }
 
 test "a link that's followed from the Workshop leaves the draft alone" {
-  tab = open_game()
-  open_workshop(tab)
-  paste_drawing(tab, "#F*#")
+  tab = open_draft("#F*#")
   draft = tab.stored(:local, "draft")
   tab.visit(address_for("Tea", corridor))
   wait(400ms)

@@ -1,41 +1,30 @@
-import test_tabs { BrowserTab, becomes_true, css, wait }
-import ./pages { caption, finish_burst, gauges, open_game }
-
-with test_tabs
-
-fn ask_for_surprise(tab: BrowserTab) {
-  tab.click("Cabins")
-  tab.click(css(".surprise"))
+import test_tabs { becomes_true, css, wait }
+import ./pages {
+  ask_for_spill, caption, finish_burst, gauges, heading, open_game, open_spill, stars_on_card,
+  win_by_hints,
 }
 
-fn title(tab: BrowserTab) -> Text { tab.texts(css(".briefing h2")).join("") }
+with test_tabs
 
 test "a surprise spill can be won at its par by the hints, and isn't saved as a cabin" {
   set_time_limit(120s)
   tab = open_game()
-  ask_for_surprise(tab)
-  expect becomes_true(10s, () => title(tab) == "Surprise spill")
-  while not tab.is_disabled("Hint") {
-    tab.click("Hint")
-    wait(1s)
-    tab.click(css(".hinted"))
-  }
-
-  finish_burst()
-  expect gauges(tab) == ["2", "0", "Safe"] and tab.count(css(".result .earned")) == 3
+  open_spill(tab)
+  win_by_hints(tab)
+  expect gauges(tab) == ["2", "0", "Safe"] and stars_on_card(tab) == 3
   expect tab.stored(:local, "progress") is none
   tab.click("Spill another")
   expect becomes_true(10s, () => not tab.is_visible("Spotless!"))
-  expect title(tab) == "Surprise spill" and tab.is_disabled("Undo")
+  expect heading(tab)[1] == "Surprise spill" and tab.is_disabled("Undo")
 }
 
 test "a spill that's still being made never replaces a game that the player went on with" {
   tab = open_game()
-  ask_for_surprise(tab)
+  ask_for_spill(tab)
   expect caption(tab) == "Spilling breakfast…"
   tab.press("1")
   wait(5s)
-  expect title(tab) == "Good morning" and gauges(tab) == ["3", "3", "Safe"]
+  expect heading(tab)[1] == "Good morning" and gauges(tab) == ["3", "3", "Safe"]
 }
 
 test "a finger that has run a burst is told that its spill is coming" {

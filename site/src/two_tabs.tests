@@ -3,8 +3,8 @@ import json
 import random
 import test_tabs { BrowserTab, css, wait }
 import ./pages {
-  address_for, corridor, has_toast, open_cabin, open_game, open_workshop, paste_drawing, save_new,
-  saved_cabins,
+  address_for, corridor, has_toast, open_cabin, open_game, open_workshop, paste_over, press_keys,
+  save_new, saved_cabins,
 }
 import ./rules/progress { Progress }
 import ./rules/shelf { Shelf }
@@ -26,7 +26,7 @@ fn follow_link(tab: BrowserTab, name: Str) {
 
 fn win(tab: BrowserTab, title: Str, keys: Str) {
   open_cabin(tab, title)
-  for key in keys.chars { tab.press("{key}") }
+  press_keys(tab, keys)
 }
 
 fn total_stars(tab: BrowserTab) -> Text {
@@ -72,7 +72,7 @@ test "two new cabins that were made from the draft that the tabs share are both 
   set_time_limit(120s)
   (first, second) = (open_small(), open_small())
   open_workshop(first)
-  paste_drawing(first, corridor)
+  paste_over(first, corridor)
   open_workshop(second)
   for (tab, name, is_full) in [(first, "Gift", true), (second, "Other", false)] {
     tab.set_storage_full(is_full)

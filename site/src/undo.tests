@@ -1,22 +1,13 @@
 // The Workshop's Undo beside the browser's own, which only a real browser has.
 import random
 import test_tabs { BrowserTab, css }
-import ./pages { open_game, open_workshop, paint_square, verdict }
+import ./pages { open_draft, open_game, open_workshop, paint_square, paste_over, tea, verdict }
 import ./rules/draft { empty_hull }
 
 with test_tabs
 
-const tea = "#######\n#F.*.@#\n#..####\n####"
-
-fn paste_over(tab: BrowserTab, field: Str, text: Str) {
-  tab.press_in(field, "ctrl+a")
-  tab.paste(field, text)
-}
-
 test "outside the fields, Ctrl+Z and Command+Z take back a stroke, as Z does" {
-  tab = open_game()
-  open_workshop(tab)
-  paste_over(tab, "As text", tea)
+  tab = open_draft(tea)
   paint_square(tab, "Wall", 3, 3)
   tab.press(each("ctrl+z", "meta+z"))
   expect tab.value("As text") == tea and verdict(tab) == "Par 1" and not tab.is_focused("As text")
@@ -29,9 +20,9 @@ type Place = grid | text | name | dialog
 
 fn make(tab: BrowserTab, change: Edit, step: Int) {
   match change {
-    :paste => paste_over(tab, "As text", "{tea}\n{step}")
+    :paste => paste_over(tab, "{tea}\n{step}")
     :key => tab.press_in("As text", "o")
-    :rename => paste_over(tab, "Name", "Tea {step}")
+    :rename => paste_over(tab, "Tea {step}", field: "Name")
     :stroke => paint_square(tab, "Crumb", 3, step % 13 + 1)
     :fresh_start => tab.press_in("An empty hull", "enter")
     :take_back => tab.press_in(css(".easel"), "z")
@@ -79,9 +70,7 @@ test "whatever changed the draft, no undo or redo anywhere gives one that there 
 }
 
 test "like Z, Ctrl+Z acts once while it's held, and does nothing behind a dialog" {
-  tab = open_game()
-  open_workshop(tab)
-  paste_over(tab, "As text", tea)
+  tab = open_draft(tea)
   tab.press_in("As text", "o")
   tab.click("How to play")
   for key in ["ctrl+z", "ctrl+shift+z", "escape"] { tab.press(key) }
@@ -99,7 +88,7 @@ test "in a field, the browser still undoes and redoes what was just typed there"
   open_workshop(tab)
   paint_square(tab, "Crumb", 3, 3)
   before = tab.value(field)
-  paste_over(tab, field, "#F*#")
+  paste_over(tab, "#F*#", field: field)
   tab.press("ctrl+z")
   expect tab.value(field) == before
   tab.press("ctrl+shift+z")

@@ -1,5 +1,5 @@
-import test_tabs { BrowserTab, css, role, wait }
-import ./pages { color_on, finish_burst, gauges, open_cabin, open_game, run_vents }
+import test_tabs { BrowserTab, role, wait }
+import ./pages { color_on, finish_burst, gauges, open_cabin, open_game, press_keys, run_vents }
 
 with test_tabs
 
@@ -14,7 +14,7 @@ test "the whole game can be played through, for every star" {
   tab = open_game()
   tab.set_frame_rate(1)
   for i, keys in solutions {
-    for key in keys.chars { tab.press("{key}") }
+    press_keys(tab, keys)
     finish_burst()
     expect gauges(tab) == ["2", "0", "Safe"]
     if i < solutions.size - 1 { tab.click("Next cabin") }

@@ -1,6 +1,7 @@
 import test_tabs { css }
 import ./pages {
-  corridor, gauges, open_cabin, open_game, open_workshop, paste_drawing, save_new, verdict,
+  corridor, gauges, open_cabin, open_draft, open_game, open_workshop, paste_over, press_keys,
+  save_new, verdict,
 }
 
 with test_tabs
@@ -13,11 +14,9 @@ test "the Workshop opens on an empty hull, and says what that needs" {
 }
 
 test "a pasted cabin is checked, and an old par is never shown for a new drawing" {
-  tab = open_game()
-  open_workshop(tab)
-  paste_drawing(tab, corridor)
+  tab = open_draft(corridor)
   expect tab.is_visible("Checking…") and verdict(tab) == "Par 1"
-  paste_drawing(tab, "#######\n#F.*@.#\n#######")
+  paste_over(tab, "#######\n#F.*@.#\n#######")
   expect tab.is_visible("Checking…") and verdict(tab) == "No win in 7 bursts or fewer"
 }
 
@@ -32,7 +31,7 @@ test "each mistake gets its own reason, and no par" {
     ("#######\n#Fx*.@#\n#######", "Row 2, column 3 has “x”, which isn't one of the symbols."),
     ("##############\n#F.*.@#\n#######", "It's 14 squares wide, and the most is 13."),
   ] {
-    paste_drawing(tab, text)
+    paste_over(tab, text)
     expect verdict(tab) == reason
   }
 }
@@ -44,16 +43,14 @@ test "the Workshop starts from the opening of the cabin in play, and leaves that
   open_workshop(tab)
   tab.click(css(".starts button", showing: "The cork"))
   expect verdict(tab) == "Par 4" and tab.value("As text").lines()[3] == "#...*=..@V#"
-  for key in ["1", "r", "z"] { tab.press(key) }
+  press_keys(tab, "1rz")
   tab.click("Back to the game")
   expect gauges(tab)[0] == "5"
 }
 
 test "the draft outlasts a reload, even with a mistake in it" {
   (text, words) = each(("########\n#F*o..@#\n########", "Par 1"), ("#F*#", "It needs the ring."))
-  tab = open_game()
-  open_workshop(tab)
-  paste_drawing(tab, text)
+  tab = open_draft(text)
   tab.reload()
   open_workshop(tab)
   expect tab.value("As text") == text and verdict(tab).starts_with(words)
@@ -64,7 +61,7 @@ test "a browser that won't save the draft says so, and the Workshop still works"
   open_workshop(tab)
   expect tab.count(css(".workshop .alert")) == 0
   tab.set_storage_full(true)
-  paste_drawing(tab, corridor)
+  paste_over(tab, corridor)
   expect verdict(tab) == "Par 1" and tab.has_text(css(".workshop .alert"), "won't save your draft")
 }
 
