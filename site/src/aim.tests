@@ -1,9 +1,6 @@
 import random
 import test_tabs { BrowserTab, css, wait }
-import ./pages {
-  caption, click_here, click_square, color_on, drawn_rows, finish_burst, gauges, open_cabin,
-  open_game, point_at_square, press_keys, run_vents, tap_square,
-}
+import ./pages { caption, click_here, click_square, color_on, drawn_rows, finish_burst, finish_step, gauges, open_cabin, open_game, point_at_square, press_keys, run_vents, tap_square, wait_for_frame }
 
 with test_tabs
 
@@ -11,7 +8,7 @@ const first_forecast = "Filter 1 would move 7 pieces and filter 3."
 
 // The outline of the ring has a pale stone at its top, which the floor is too dark to pass for.
 fn shows_ring_stopping_at(tab: BrowserTab, x: F64, y: F64) -> Bool {
-  wait(400ms)
+  wait_for_frame()
   color_on(tab, 11, x + 0.5, y + 0.27).r > 200
 }
 
@@ -120,7 +117,7 @@ test "whatever came before, a tap runs a vent just when the caption offers to ru
   for _ in 0..30 {
     match rng.below(10) {
       0 | 1 => finish_burst()
-      2 => wait(400ms)
+      2 => finish_step()
       3 => if tab.is_enabled("Undo") { tab.tap("Undo") }
       4 => if tab.is_enabled("Hint") { tab.tap("Hint") }
       5 | 6 => vent = rng.below(cork_vents.size)

@@ -1,7 +1,5 @@
 import test_tabs { css, wait }
-import ./pages {
-  caption, color_on, drawn_rows, finish_burst, gauges, open_cabin, open_game, press_keys, run_vents,
-}
+import ./pages { caption, color_on, drawn_rows, finish_burst, finish_step, gauges, open_cabin, open_game, press_keys, run_vents, wait_for_frame }
 
 with test_tabs
 
@@ -9,7 +7,7 @@ const first_cabin: List<Text> = ["..*......", "o...*....", "...*...@.", ".....*.
 
 test "the page opens on the first cabin" {
   tab = open_game()
-  wait(400ms)
+  wait_for_frame()
   expect tab.texts(css("h2")) == ["Good morning"]
   expect gauges(tab) == ["4", "6", "Safe"]
   expect drawn_rows(tab, 11, 7) == first_cabin
@@ -30,7 +28,7 @@ test "the gauges keep pace with the picture" {
   tab = open_game()
   tab.click("Filter 1")
   expect gauges(tab) == ["3", "6", "Safe"]
-  wait(400ms)
+  finish_step()
   expect gauges(tab) == ["3", "5", "Safe"]
 }
 
@@ -52,7 +50,7 @@ test "a playback slides the pieces through each step of the burst" {
 test "undo in the middle of a burst takes that burst back for good" {
   tab = open_game()
   tab.click("Filter 1")
-  wait(400ms)
+  finish_step()
   tab.click("Undo")
   finish_burst()
   expect gauges(tab) == ["4", "6", "Safe"] and caption(tab) == ""
@@ -82,7 +80,7 @@ test "the widest cabin and its four vents fit a phone, upright or on its side" {
 test "with less motion asked for, the picture holds still between bursts" {
   tab = open_game()
   tab.set_reduced_motion(true)
-  wait(400ms)
+  wait_for_frame()
   edge_of_ring = color_on(tab, 11, 8.78, 3.5)
   wait(1s)
   expect color_on(tab, 11, 8.78, 3.5) == edge_of_ring

@@ -1,9 +1,6 @@
 import random
 import test_tabs { BrowserTab, css, wait }
-import ./pages {
-  color_on, corridor, drawn_rows, open_draft, open_game, open_workshop, paint_square, paste_over,
-  point_at_square, verdict,
-}
+import ./pages { color_on, corridor, drawn_rows, open_draft, open_game, open_workshop, paint_square, paste_over, point_at_square, verdict, wait_for_frame }
 import ./rules/drawing { Drawing }
 import ./rules/grid { Direction, Square }
 
@@ -19,7 +16,7 @@ test "each brush paints its own thing, in place of what was there, and the canva
     paint_square(tab, brush, 2, i + 2)
   }
 
-  wait(400ms)
+  wait_for_frame()
   expect row(tab, 2) == "##.=VF*o@ oo#" and drawn_rows(tab, 13, 3) == [".....*o@.oo"]
 }
 
@@ -93,7 +90,7 @@ test "painting goes on during a check, and the answer is about the last stroke" 
 
 test "a leak and an unknown symbol are marked in red" {
   tab = open_draft("##.####\n#F.*x@#\n#######")
-  wait(400ms)
+  wait_for_frame()
   expect [(2.5, 0.07), (4.5, 1.07), (2.5, 1.07)].map(((x, y)) => color_on(tab, 13, x, y).r > 240)
     == [true, true, false]
 }
@@ -162,7 +159,7 @@ test "the picture holds still until the stroke ends" {
   tab.pointer_down()
   expect verdict(tab) == "Par 1" and drawn_rows(tab, 13, 3) == ["...*......@"]
   tab.pointer_up()
-  wait(400ms)
+  wait_for_frame()
   expect drawn_rows(tab, 13, 3) == ["..*......@."]
 }
 

@@ -1,9 +1,5 @@
-import test_tabs { css, wait }
-import ./pages {
-  caption, color_on, corridor, drawn_rows, gauges, heading, open_cabin, open_draft, open_game,
-  open_workshop, paint_square, paste_over, play_draft, press_keys, run_vents, stars_on_card,
-  verdict,
-}
+import test_tabs { css }
+import ./pages { caption, color_on, corridor, drawn_rows, gauges, heading, open_cabin, open_draft, open_game, open_workshop, paint_square, paste_over, play_draft, press_keys, run_vents, stars_on_card, verdict, wait_for_check, wait_for_frame }
 
 with test_tabs
 
@@ -26,7 +22,7 @@ test "nothing can be done with a drawing until its par is shown" {
   for (text, is_off) in [(corridor, false), ("#######\n#F.*@.#\n#######", true), ("#F*@#", true)] {
     paste_over(tab, text)
     expect buttons.all(button => tab.is_disabled(button))
-    wait(400ms)
+    wait_for_check()
     expect buttons.all(button => tab.is_disabled(button) == is_off)
   }
 }
@@ -75,7 +71,7 @@ test "seven bursts are the most, and a hint finds them" {
 
 test "a crumb and a droplet that touch start as one clump, and margins aren't played" {
   tab = play_draft("\n  ########\n  #F*o..@#\n  ########", 1)
-  wait(400ms)
+  wait_for_frame()
   expect drawn_rows(tab, 8, 3) == [".*o..@"]
   bond = color_on(tab, 8, 3.0, 1.3)
   expect bond.r > 2 * bond.g and bond.r > bond.b

@@ -1,17 +1,17 @@
 import random
-import test_tabs { BrowserTab, css, wait }
+import test_tabs { BrowserTab, becomes_true, css, wait }
 import ./pages {
   address_for, caption, click_here, copy_address, corridor, drawing_in_play, drawn_rows,
   finish_burst, gauges, has_toast, heading, open_cabin, open_fresh, open_game, open_spill,
   open_workshop, play_saved, press_keys, run_vents, save_new, saved_cabins, stars_on_card, tea,
-  verdict,
+  verdict, wait_for_check, wait_for_frame,
 }
 
 with test_tabs
 
 fn press_mirror(tab: BrowserTab) {
   tab.click("Mirror")
-  wait(400ms)
+  wait_for_check()
 }
 
 test "a mirror image is won for three stars, which aren't kept, and a reload forgets it" {
@@ -20,6 +20,7 @@ test "a mirror image is won for three stars, which aren't kept, and a reload for
   expect heading(tab) == ["Par 2 · Mirrored", "Good morning"]
   expect tab.has_text(css(".briefing p"), "Breakfast is loose!")
   expect drawing_in_play(tab).lines()[3] == "#.@...*..F#"
+  wait_for_frame()
   expect drawn_rows(tab, 11, 7) == ["......*..", "....*...o", ".@...*...", "...*.....", ".......o."]
   run_vents(tab, ["Filter 1", "Filter 1"])
   expect stars_on_card(tab) == 3 and saved_cabins(tab) == [] and tab.stored_keys(:local) == []
@@ -33,15 +34,15 @@ test "F mirrors the cabin, and its vents are numbered afresh" {
   tab = open_game()
   open_cabin(tab, "3. Round the table")
   expect tab.texts(css(".vent span")) == ["Fan", "Filter", "Fan"]
-  press_keys(tab, "f")
-  wait(400ms)
+  tab.press("f")
+  wait_for_check()
   expect tab.texts(css(".vent span")) == ["Fan", "Fan", "Filter"]
   expect drawing_in_play(tab).lines()[5] == "##V*.*..F##"
   press_keys(tab, "233")
   finish_burst()
   expect stars_on_card(tab) == 3
-  press_keys(tab, "f")
-  wait(400ms)
+  tab.press("f")
+  wait_for_check()
   expect heading(tab)[0] == "Cabin 3 of 15 · Par 3" and stars_on_card(tab) == 0
 }
 
@@ -80,7 +81,7 @@ test "a saved image is a new cabin with its own stars, even if it looks just lik
   save_new(tab, "Tea", each(tea, "###\n#F#\n#*#\n#.#\n#.#\n#@#\n###"))
   play_saved(tab, 1)
   press_mirror(tab)
-  press_keys(tab, "1")
+  tab.press("1")
   finish_burst()
   expect saved_cabins(tab) == ["Tea Par 1, 0 stars"]
   tab.click("Save")
@@ -117,8 +118,7 @@ test "an image has its own par and limit, with forecasts, hints, Undo and Restar
     expect heading(tab)[0] == "Par 6 · Mirrored" and gauges(tab)[0] == left
   }
 
-  wait(400ms)
-  expect caption(tab).ends_with("You can win in 6 more bursts.")
+  expect becomes_true(400ms, () => caption(tab).ends_with("You can win in 6 more bursts."))
 }
 
 test "the image that needs eight bursts can be played, saved and sent" {
@@ -150,7 +150,7 @@ test "a received cabin keeps its link in the mirror, even once the image is save
   expect tab.address() == address and not tab.is_disabled("Save")
   press_mirror(tab)
   tab.reload()
-  wait(400ms)
+  wait_for_check()
   expect heading(tab) == ["Par 1", "Tea"] and drawing_in_play(tab) == corridor
 }
 
@@ -170,8 +170,8 @@ test "choosing a cabin leaves the mirror, and F does nothing in the Workshop" {
   press_mirror(tab)
   open_cabin(tab, "6. The cork")
   open_workshop(tab)
-  press_keys(tab, "f")
-  wait(400ms)
+  tab.press("f")
+  wait_for_check()
   tab.click("Back to the game")
   expect heading(tab) == ["Cabin 6 of 15 · Par 4", "The cork"]
   press_mirror(tab)
@@ -183,11 +183,11 @@ test "Escape during the check keeps the game, and Mirror keeps the focus either 
   tab.press("1")
   tab.focus("Mirror")
   for key in ["enter", "escape"] { tab.press(key) }
-  wait(400ms)
+  wait_for_check()
   expect heading(tab)[0] == "Cabin 1 of 15 · Par 2" and gauges(tab)[0] == "3"
   for line in ["Par 2 · Mirrored", "Cabin 1 of 15 · Par 2"] {
     tab.press("enter")
-    wait(400ms)
+    wait_for_check()
     expect heading(tab)[0] == line and tab.is_focused("Mirror")
   }
 }
@@ -217,7 +217,7 @@ test "a second press during the check gives the original at its start, and a thi
   wait(5s)
   expect heading(tab)[0] == "Cabin 12 of 15 · Par 6" and gauges(tab)[0] == "8"
   for _ in 0..3 { press_by(tab, press) }
-  wait(400ms)
+  wait_for_check()
   expect heading(tab)[0] == "Par 7 · Mirrored"
 }
 
@@ -249,7 +249,7 @@ test "however Mirror is pressed, and however quickly, every second press gives t
       wait([0ms, 5ms, 15ms][rng.below(3)])
     }
 
-    wait(400ms)
+    wait_for_check()
     presses += burst
     expect if presses % 2 == 0 {
       heading(tab) == lines
@@ -285,6 +285,6 @@ test "F during the check of a link does nothing" {
   tab.visit(address_for("Tea", tea))
   expect tab.count(css(".opening")) == 1
   tab.press("f")
-  wait(400ms)
+  wait_for_check()
   expect heading(tab) == ["Par 1", "Tea"]
 }

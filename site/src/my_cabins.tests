@@ -1,10 +1,6 @@
 import json
-import test_tabs { BrowserTab, css, wait }
-import ./pages {
-  click_here, corridor, gauges, has_toast, heading, open_game, open_spill, open_workshop,
-  paint_square, paste_over, play_draft, play_saved, press_keys, run_vents, save_new, saved_cabins,
-  verdict, win_by_hints,
-}
+import test_tabs { BrowserTab, css }
+import ./pages { click_here, corridor, gauges, has_toast, heading, open_game, open_spill, open_workshop, paint_square, paste_over, play_draft, play_saved, press_keys, run_vents, save_new, saved_cabins, verdict, wait_for_check, win_by_hints }
 import ./rules/made { made_level }
 
 with test_tabs
@@ -36,7 +32,7 @@ test "a draft that's saved in the middle of its game earns stars, even by way of
   tab = play_draft(corridor, 1)
   is_mirrored = each(false, true)
   if is_mirrored { tab.press("f") }
-  wait(400ms)
+  wait_for_check()
   open_workshop(tab)
   tab.click("Save")
   tab.click("Back to the game")
@@ -84,7 +80,7 @@ test "Save as new leaves the original alone, even after an Undo" {
   save_new(tab, "Tea", corridor)
   paste_over(tab, long_corridor)
   tab.type("Name", "Toast")
-  wait(400ms)
+  wait_for_check()
   tab.click("Save as new")
   expect saved_cabins(tab) == ["Tea Par 1, 0 stars", "Toast Par 2, 0 stars"]
   tab.click("Undo")
@@ -216,11 +212,11 @@ test "a double click opens a saved cabin, and Escape during its check doesn't" {
   tab.click("Cabins")
   tab.click(css(".mine li > button"))
   tab.press("escape")
-  wait(400ms)
+  wait_for_check()
   expect heading(tab)[1] == "Good morning"
   tab.click("Cabins")
   tab.hover(css(".mine li > button"))
   for _ in 0..2 { click_here(tab) }
-  wait(400ms)
+  wait_for_check()
   expect heading(tab)[1] == "Tea"
 }

@@ -20,6 +20,15 @@ pub fn press_keys(tab: BrowserTab, keys: Str) {
   for key in keys.chars { tab.press("{key}") }
 }
 
+// Until the canvas shows the latest change, at `open_game`'s five frames a second.
+pub fn wait_for_frame() { wait(400ms) }
+
+// Until a cabin's par has been found. In a test that takes 10 ms, after a pause in the Workshop.
+pub fn wait_for_check() { wait(400ms) }
+
+// Until one step of a burst has been shown, and not two.
+pub fn finish_step() { wait(400ms) }
+
 pub fn finish_burst() { wait(1400ms) }
 
 // So that no forecast is shown.
@@ -32,7 +41,7 @@ pub fn run_vents(tab: BrowserTab, names: [Str]) {
   }
 
   point_away(tab)
-  wait(400ms)
+  wait_for_frame()
 }
 
 // The bursts that are left, the food that's afloat, and how the ring is.
@@ -135,7 +144,7 @@ pub fn play_draft(text: Str, par: Int) -> BrowserTab {
 
 // What the Workshop says once any check is over.
 pub fn verdict(tab: BrowserTab) -> Text {
-  wait(400ms)
+  wait_for_check()
   tab.texts(css(".verdict")).join("")
 }
 
@@ -174,7 +183,7 @@ pub fn save_new(tab: BrowserTab, name: Str, text: Str) {
   tab.click("An empty hull")
   tab.type("Name", name)
   paste_over(tab, text)
-  wait(400ms)
+  wait_for_check()
   tab.click("Save")
 }
 
@@ -194,7 +203,7 @@ pub fn saved_cabins(tab: BrowserTab) -> List<Text> {
 pub fn play_saved(tab: BrowserTab, number: Int) {
   tab.click("Cabins")
   tab.click(css(".mine li:nth-child({number}) > button"))
-  wait(400ms)
+  wait_for_check()
 }
 
 pub fn has_toast(tab: BrowserTab, words: Str) -> Bool {
@@ -212,7 +221,7 @@ pub fn copy_address(tab: BrowserTab) -> Text {
 pub fn open_fresh(address: Str) -> BrowserTab {
   tab = open_tab(address, browser: "friend")
   tab.set_frame_rate(5)
-  wait(400ms)
+  wait_for_check()
   tab
 }
 

@@ -1,8 +1,5 @@
-import test_tabs { BrowserTab, css, open_blank_tab, wait }
-import ./pages {
-  click_square, drawn_rows, finish_burst, gauges, heading, open_cabin, open_game, press_keys,
-  run_vents, stars_on_card,
-}
+import test_tabs { BrowserTab, css, open_blank_tab }
+import ./pages { click_square, drawn_rows, finish_burst, gauges, heading, open_cabin, open_game, press_keys, run_vents, stars_on_card, wait_for_frame }
 
 with test_tabs
 
@@ -94,7 +91,7 @@ test "a vent that a finger aimed at is forgotten in a cabin that has fewer" {
   tab.tap("Filter 4")
   tab.tap("Cabins")
   tab.tap(css(".cabins li button", text: "1. Good morning"))
-  wait(400ms)
+  wait_for_frame()
   expect tab.count(css(".aimed")) == 0 and gauges(tab) == ["4", "6", "Safe"]
 }
 

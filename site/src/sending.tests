@@ -1,8 +1,8 @@
-import test_tabs { css, wait }
+import test_tabs { css }
 import ./pages {
   address_for, copy_address, corridor, drawing_in_play, drawn_rows, gauges, has_toast, heading,
   open_cabin, open_draft, open_fresh, open_game, open_spill, open_workshop, run_vents, save_new,
-  saved_cabins,
+  saved_cabins, wait_for_check, wait_for_frame,
 }
 
 with test_tabs
@@ -42,12 +42,13 @@ test "a spill's link holds its opening, whatever has been run since" {
   open_spill(tab)
   drawing = drawing_in_play(tab)
   (columns, rows) = (drawing.lines().map(row => row.size).max() else 0, drawing.lines().size)
-  wait(400ms)
+  wait_for_frame()
   (pieces, figures) = (drawn_rows(tab, columns, rows), gauges(tab))
   run_vents(tab, [tab.name_of(css(".vent:first-child"))])
   expect drawn_rows(tab, columns, rows) != pieces
   friend = open_fresh(copy_address(tab))
   expect heading(friend) == heading(tab) and gauges(friend) == figures
+  wait_for_frame()
   expect drawn_rows(friend, columns, rows) == pieces
 }
 
@@ -63,18 +64,18 @@ test "a link that's followed from the Workshop leaves the draft alone" {
   tab = open_draft("#F*#")
   draft = tab.stored(:local, "draft")
   tab.visit(address_for("Tea", corridor))
-  wait(400ms)
+  wait_for_check()
   expect heading(tab) == ["Par 1", "Tea"] and tab.stored(:local, "draft") == draft
 }
 
 test "a reload opens a received cabin again, until the player has left it" {
   tab = open_fresh(address_for("Tea", corridor))
   tab.reload()
-  wait(400ms)
+  wait_for_check()
   expect heading(tab)[1] == "Tea"
   open_cabin(tab, "6. The cork")
   tab.reload()
-  wait(400ms)
+  wait_for_check()
   expect heading(tab)[1] == "Good morning"
 }
 
@@ -83,7 +84,7 @@ test "following the link that a tab already has does nothing, and the Workshop d
   tab = open_fresh(address)
   tab.press("1")
   tab.visit(address)
-  wait(400ms)
+  wait_for_check()
   expect gauges(tab)[0] == "2" and tab.address() == address
   open_workshop(tab)
   expect tab.address() == "/"
@@ -92,7 +93,7 @@ test "following the link that a tab already has does nothing, and the Workshop d
 test "a bad link that follows a good one leaves that game" {
   tab = open_fresh(address_for("Tea", corridor))
   tab.visit("/#cabin=x")
-  wait(400ms)
+  wait_for_check()
   expect has_toast(tab, "can't read") and heading(tab)[1] == "Tea"
 }
 
@@ -151,7 +152,7 @@ test "on a phone, Cabins, Save and Mirror can be tapped while a message shows" {
   tab.tap("Save")
   place = tab.bounding_box("Mirror")
   tab.tap("Mirror")
-  wait(400ms)
+  wait_for_check()
   expect heading(tab)[0] == "Par 1 · Mirrored" and tab.bounding_box("Mirror") == place
   tab.tap("Cabins")
   expect tab.is_visible("0 of 45 stars") and has_toast(tab, "Link copied.")

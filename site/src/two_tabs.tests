@@ -1,11 +1,8 @@
 // Saving from two tabs, in a browser whose storage is sometimes full.
 import json
 import random
-import test_tabs { BrowserTab, css, wait }
-import ./pages {
-  address_for, corridor, has_toast, open_cabin, open_game, open_workshop, paste_over, press_keys,
-  save_new, saved_cabins,
-}
+import test_tabs { BrowserTab, css }
+import ./pages { address_for, corridor, has_toast, open_cabin, open_game, open_workshop, paste_over, press_keys, save_new, saved_cabins, wait_for_check }
 import ./rules/progress { Progress }
 import ./rules/shelf { Shelf }
 
@@ -21,7 +18,7 @@ fn open_small() -> BrowserTab {
 
 fn follow_link(tab: BrowserTab, name: Str) {
   tab.visit(address_for(name, corridor))
-  wait(400ms)
+  wait_for_check()
 }
 
 fn win(tab: BrowserTab, title: Str, keys: Str) {
@@ -77,7 +74,7 @@ test "two new cabins that were made from the draft that the tabs share are both 
   for (tab, name, is_full) in [(first, "Gift", true), (second, "Other", false)] {
     tab.set_storage_full(is_full)
     tab.type("Name", name)
-    wait(400ms)
+    wait_for_check()
     tab.click("Save")
   }
 
@@ -115,7 +112,7 @@ fn change_own(tab: BrowserTab, edit own: Own, name: Text, edit rng: random.Rng) 
     // The tabs share the draft, so this goes on from whatever the other left there.
     open_workshop(tab)
     tab.type("Name", name)
-    wait(400ms)
+    wait_for_check()
     tab.press_in(if tab.is_visible("Save as new") { "Save as new" } else { "Save" }, "enter")
     own[name] = false
     return
@@ -125,7 +122,7 @@ fn change_own(tab: BrowserTab, edit own: Own, name: Text, edit rng: random.Rng) 
   tab.press_in("Cabins", "enter")
   if deed == 2 {
     tab.press_in(css(".mine li > button", showing: chosen), "enter")
-    wait(400ms)
+    wait_for_check()
     tab.press("1")
     own[chosen] = true
     return

@@ -1,5 +1,5 @@
-import test_tabs { BrowserTab, role, wait }
-import ./pages { color_on, finish_burst, gauges, open_cabin, open_game, press_keys, run_vents }
+import test_tabs { BrowserTab, role }
+import ./pages { color_on, finish_burst, gauges, open_cabin, open_game, press_keys, run_vents, wait_for_frame }
 
 with test_tabs
 
@@ -39,7 +39,7 @@ test "a forecast marks the wall that a clump is wedged on, and dims the air that
   run_vents(tab, ["Filter 1", "Filter 1"])
   expect not is_red_at(tab, 6.0, 4.5) and not is_still(tab, 8.0, 1.0)
   tab.hover("Filter 1")
-  wait(400ms)
+  wait_for_frame()
   expect is_red_at(tab, 6.0, 4.5) and not is_red_at(tab, 6.0, 3.5)
   expect is_still(tab, 8.0, 1.0) and not is_still(tab, 3.0, 4.0)
 }
@@ -48,7 +48,7 @@ test "a forecast marks a wedge that's still to come" {
   tab = open_game()
   open_cabin(tab, "6. The cork")
   tab.hover("Filter 1")
-  wait(400ms)
+  wait_for_frame()
   expect is_red_at(tab, 6.0, 4.5)
 }
 
@@ -56,7 +56,7 @@ test "a forecast crosses out the filter that would take the ring" {
   tab = open_game()
   open_cabin(tab, "2. Mind the ring")
   tab.hover("Filter 1")
-  wait(400ms)
+  wait_for_frame()
   expect not is_red_at(tab, 1.5, 2.5)
   tab.click("Filter 1")
   finish_burst()
@@ -73,7 +73,7 @@ test "the arrows show the way that a piece would go" {
   tab = open_game()
   tab.set_reduced_motion(true)
   tab.hover("Filter 1")
-  wait(400ms)
+  wait_for_frame()
   expect [arrow_on(tab, 8.0, 1.0), arrow_on(tab, 9.0, 3.0), arrow_on(tab, 8.0, 5.0)]
     == ["down", "left", "up"]
 }

@@ -1,8 +1,5 @@
 import test_tabs { css }
-import ./pages {
-  corridor, gauges, open_cabin, open_draft, open_game, open_workshop, paste_over, press_keys,
-  save_new, verdict,
-}
+import ./pages { corridor, gauges, open_cabin, open_draft, open_game, open_workshop, paste_over, press_keys, save_new, verdict }
 
 with test_tabs
 
