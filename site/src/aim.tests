@@ -1,6 +1,9 @@
 import random
 import test_tabs { BrowserTab, css, wait }
-import ./pages { caption, click_here, click_square, color_on, drawn_rows, finish_burst, finish_step, gauges, open_cabin, open_game, point_at_square, press_keys, run_vents, tap_square, wait_for_frame }
+import ./pages {
+  caption, click_here, click_square, color_on, drawn_rows, finish_burst, finish_step, gauges,
+  open_cabin, open_game, point_at_square, press_keys, run_vents, tap_square, wait_for_frame,
+}
 
 with test_tabs
 

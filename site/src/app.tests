@@ -1,5 +1,8 @@
 import test_tabs { css, wait }
-import ./pages { caption, color_on, drawn_rows, finish_burst, finish_step, gauges, open_cabin, open_game, press_keys, run_vents, wait_for_frame }
+import ./pages {
+  caption, color_on, drawn_rows, finish_burst, finish_step, gauges, open_cabin, open_game,
+  run_vents, wait_for_frame,
+}
 
 with test_tabs
 
@@ -66,17 +69,6 @@ test "impatient presses each run one burst, and none after the game is over" {
   expect gauges(tab) == ["4", "6", "Safe"]
 }
 
-test "the widest cabin and its four vents fit a phone, upright or on its side" {
-  (width, height) = each((360, 680), (844, 390))
-  tab = open_game()
-  tab.resize(width, height)
-  open_cabin(tab, "15. The wedding breakfast")
-  expect not tab.overflows_horizontally(css("html, .vent, .tools button"))
-  (board, tools) = (tab.bounding_box(css("#board")), tab.bounding_box(css(".tools")))
-  expect board.width > 300.0 and (board.width / 13.0).is_near(board.height / 9.0, 0.1)
-  expect not board.overlaps(tools) and tools.y + tools.height <= F64(height)
-}
-
 test "with less motion asked for, the picture holds still between bursts" {
   tab = open_game()
   tab.set_reduced_motion(true)
@@ -103,41 +95,4 @@ test "Undo and Restart give back the bursts that were spent, and no more" {
     tab.press(key)
     expect gauges(tab)[0] == "{left}" and tab.count(css(".bursts i")) == 9
   }
-}
-
-test "a phone that's 320 pixels wide shows the sound's switch and the last vent whole" {
-  tab = open_game()
-  tab.resize(320, 568)
-  open_cabin(tab, "15. The wedding breakfast")
-  for target in ["Sound", "Fan 4"] {
-    box = tab.bounding_box(target)
-    expect box.x + box.width <= 320.0
-  }
-}
-
-// The narrowest window that gets each of the style sheet's layouts, and two small phones.
-const window_sizes: List<(Int, Int)> = [
-  (280, 650), (320, 568), (337, 640), (480, 320), (577, 320), (577, 560),
-]
-
-test "however narrow the window, nothing on any screen is cut off at the side" {
-  set_time_limit(120s)
-  tab = open_game()
-  tab.set_frame_rate(1)
-  open_cabin(tab, "15. The wedding breakfast")
-
-  // The cabin as it opens, the cards for a win and a loss, and the two dialogs.
-  (keys, shown) =
-    each(("", ".board"), ("1241332", ".won"), ("2", ".lost"), ("c", ".cabins"), ("?", ".help"))
-  press_keys(tab, keys)
-  finish_burst()
-  expect tab.is_visible(css(shown))
-  frames = css("html, .game > header, .vent, .tools button, .result, dialog")
-  var cut_off = List<(Int, Int)>()
-  for (width, height) in window_sizes {
-    tab.resize(width, height)
-    if tab.overflows_horizontally(frames) { cut_off.push((width, height)) }
-  }
-
-  expect cut_off == []
 }

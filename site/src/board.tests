@@ -1,6 +1,9 @@
 import random
 import test_tabs { BrowserTab, css }
-import ./pages { caption, click_here, click_square, finish_burst, gauges, play_draft, point_at_square, stars_on_card, tap_square }
+import ./pages {
+  caption, click_here, click_square, finish_burst, gauges, play_draft, point_at_square,
+  stars_on_card, tap_square,
+}
 
 with test_tabs
 

@@ -1,6 +1,9 @@
 import random
 import test_tabs { BrowserTab, css, wait }
-import ./pages { color_on, corridor, drawn_rows, open_draft, open_game, open_workshop, paint_square, paste_over, point_at_square, verdict, wait_for_frame }
+import ./pages {
+  color_on, corridor, drawn_rows, open_draft, open_game, open_workshop, paint_square, paste_over,
+  point_at_square, verdict, wait_for_frame,
+}
 import ./rules/drawing { Drawing }
 import ./rules/grid { Direction, Square }
 

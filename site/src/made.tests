@@ -1,5 +1,9 @@
 import test_tabs { css }
-import ./pages { caption, color_on, corridor, drawn_rows, gauges, heading, open_cabin, open_draft, open_game, open_workshop, paint_square, paste_over, play_draft, press_keys, run_vents, stars_on_card, verdict, wait_for_check, wait_for_frame }
+import ./pages {
+  caption, color_on, corridor, drawn_rows, gauges, heading, open_cabin, open_draft, open_game,
+  open_workshop, paint_square, paste_over, play_draft, press_keys, run_vents, stars_on_card,
+  verdict, wait_for_check, wait_for_frame,
+}
 
 with test_tabs
 

@@ -1,17 +1,11 @@
-import json
-import test_tabs { BrowserTab, css }
-import ./pages { click_here, corridor, gauges, has_toast, heading, open_game, open_spill, open_workshop, paint_square, paste_over, play_draft, play_saved, press_keys, run_vents, save_new, saved_cabins, verdict, wait_for_check, win_by_hints }
-import ./rules/made { made_level }
+import test_tabs { css }
+import ./pages {
+  click_here, corridor, gauges, has_toast, heading, long_corridor, open_game, open_spill,
+  open_workshop, paint_square, paste_over, play_draft, play_saved, run_vents, save_new,
+  saved_cabins, store_cabins, stored_names, verdict, wait_for_check, win_by_hints,
+}
 
 with test_tabs
-
-const long_corridor = "#############\n#F....*....@#\n#############"
-
-fn store_cabins(tab: BrowserTab, count: Int, level: Level) {
-  var filled = Shelf()
-  for i in 0..count { filled.save("id{i}", "Tea", level) }
-  tab.store(:local, "cabins", json.encode(filled))
-}
 
 test "a saved cabin keeps its own stars, even under the name of one of the fifteen" {
   tab = open_game()
@@ -99,7 +93,7 @@ test "a name that's blank or too long is refused with the reason" {
 
 test "the thirtieth cabin is saved, and the next is refused with the reason" {
   tab = open_game()
-  store_cabins(tab, 29, made_level("", corridor, 1))
+  store_cabins(tab, 29)
   save_new(tab, "Tea", corridor)
   full = tab.stored(:local, "cabins")
   expect tab.is_visible("Save changes") and not has_toast(tab, "room for only 30")
@@ -116,56 +110,6 @@ test "a browser that won't save says so, and a later try saves the cabin once" {
   tab.click("Save changes")
   tab.reload()
   expect saved_cabins(tab) == ["Tea Par 1, 0 stars"]
-}
-
-// Leaves "Gift" unsaved in a browser that has room again, and whose other tab has filled My cabins.
-fn with_gift_left_over() -> BrowserTab {
-  tab = open_game()
-  store_cabins(tab, 29, made_level("", corridor, 1))
-  tab.set_storage_full(true)
-  save_new(tab, "Gift", corridor)
-  tab.set_storage_full(false)
-  store_cabins(tab, 30, made_level("", corridor, 1))
-  tab
-}
-
-fn stored_names(tab: BrowserTab) -> List<Text> {
-  json.decode<Shelf>(tab.stored(:local, "cabins") else "").cabins.map((_, cabin) => cabin.name)
-}
-
-test "an unsaved cabin that another tab left no room for is refused, until one is deleted" {
-  set_time_limit(120s)
-  tab = with_gift_left_over()
-  tab.click("Save")
-  expect has_toast(tab, "Delete one to save this.")
-    and stored_names(tab) == List<Text>.filled(30, "Tea")
-  tab.click("Cabins")
-  tab.press_in(css(".mine li:first-child .upkeep button", text: "Delete"), "enter")
-  tab.press_in(css(".confirm button", text: "Delete"), "enter")
-  expect stored_names(tab) == List<Text>.filled(29, "Tea") + ["Gift"]
-  expect not has_toast(tab, "wasn't saved") and tab.count(css(".mine .alert")) == 0
-}
-
-test "a save that has to leave that cabin out says so" {
-  set_time_limit(120s)
-  tab = with_gift_left_over()
-  play_saved(tab, 1)
-  tab.press("1")
-  expect has_toast(tab, "room for only 30 cabins, so “Gift” wasn't saved.")
-  expect stored_names(tab) == List<Text>.filled(30, "Tea")
-    and saved_cabins(tab)[0] == "Tea Par 1, 3 stars"
-}
-
-test "a save keeps what another tab stored while this one was frozen" {
-  tab = open_game()
-  var missed = Shelf()
-  missed.save("other", "Tea", made_level("", corridor, 1))
-  tab.store(:local, "cabins", json.encode(missed), is_heard: false)
-  tab.store(:local, "progress", `{"best":{"Mind the ring":3}}`, is_heard: false)
-  press_keys(tab, "11")
-  expect tab.stored(:local, "progress") == `{"best":{"Mind the ring":3,"Good morning":2}}`
-  save_new(tab, "Toast", corridor)
-  expect stored_names(tab) == ["Tea", "Toast"]
 }
 
 test "a list that can't be read is set aside by the next save, and not lost" {
@@ -186,29 +130,19 @@ test "a spill can be saved after it's won, and keeps its stars" {
     and saved_cabins(tab) == ["Surprise spill {heading(tab)[0]}, 3 stars"]
 }
 
-test "two tabs keep each other's cabins and wins" {
-  (first, second) = (open_game(), open_game())
-  save_new(first, "Tea", corridor)
-  first.click("Play")
-  save_new(second, "Toast", long_corridor)
-  second.click("Play")
-  for tab in [second, first, second] { tab.press("1") }
-  expect saved_cabins(first) == ["Tea Par 1, 3 stars", "Toast Par 2, 3 stars"]
-}
-
 test "a cabin that was changed in storage is played at its true par, or not at all" {
   tab = open_game()
-  store_cabins(tab, 1, made_level("", "#F*x#", 1))
+  store_cabins(tab, 1, drawing: "#F*x#")
   play_saved(tab, 1)
   expect has_toast(tab, "“Tea” can't be played.") and heading(tab)[1] == "Good morning"
-  store_cabins(tab, 1, made_level("", long_corridor, 5))
+  store_cabins(tab, 1, drawing: long_corridor, par: 5)
   play_saved(tab, 1)
   expect heading(tab) == ["Par 2", "Tea"] and gauges(tab)[0] == "4"
 }
 
 test "a double click opens a saved cabin, and Escape during its check doesn't" {
   tab = open_game()
-  store_cabins(tab, 1, made_level("", corridor, 1))
+  store_cabins(tab, 1)
   tab.click("Cabins")
   tab.click(css(".mine li > button"))
   tab.press("escape")

@@ -1,6 +1,9 @@
 // What the page tests share.
+import json
 import test_tabs { BrowserTab, TestColor, becomes_true, css, open_tab, wait }
 import ./rules/link
+import ./rules/made { made_level }
+import ./rules/shelf { Shelf }
 
 // Few frames, so that waiting is quick.
 pub fn open_game() -> BrowserTab {
@@ -116,7 +119,10 @@ pub fn open_workshop(tab: BrowserTab) {
 // The smallest of cabins, which Filter 1 wins in one burst.
 pub const corridor = "#######\n#F.*.@#\n#######"
 
-// This is won in the same way, and its last row is short.
+// This takes two bursts.
+pub const long_corridor = "#############\n#F....*....@#\n#############"
+
+// The corridor with a short last row, so that its mirror image has outside in a corner.
 pub const tea = "#######\n#F.*.@#\n#..####\n####"
 
 // Replaces all of a field's text, in one step for any undo.
@@ -197,6 +203,17 @@ pub fn saved_cabins(tab: BrowserTab) -> List<Text> {
 
   tab.click("Close")
   described
+}
+
+// Stores this many cabins called "Tea", as another tab might.
+pub fn store_cabins(tab: BrowserTab, count: Int, drawing: Str = corridor, par: Size = 1) {
+  var filled = Shelf()
+  for i in 0..count { filled.save("id{i}", "Tea", made_level("", drawing, par)) }
+  tab.store(:local, "cabins", json.encode(filled))
+}
+
+pub fn stored_names(tab: BrowserTab) -> List<Text> {
+  json.decode<Shelf>(tab.stored(:local, "cabins") else "").cabins.map((_, cabin) => cabin.name)
 }
 
 // `number` counts from 1.

@@ -1,5 +1,8 @@
 import test_tabs { BrowserTab, css, open_blank_tab }
-import ./pages { click_square, drawn_rows, finish_burst, gauges, heading, open_cabin, open_game, press_keys, run_vents, stars_on_card, wait_for_frame }
+import ./pages {
+  click_square, drawn_rows, finish_burst, gauges, heading, open_cabin, open_game, run_vents,
+  stars_on_card, wait_for_frame,
+}
 
 with test_tabs
 
@@ -117,20 +120,4 @@ test "a game that's lost, or not yet over, saves nothing" {
   open_cabin(tab, "2. Mind the ring")
   run_vents(tab, ["Filter 1", "Filter 1"])
   expect gauges(tab) == ["3", "0", "Lost"] and tab.stored(:local, "progress") is none
-}
-
-test "two tabs that play at once each keep the other's wins, and the better result stands" {
-  (first, second) = (open_game(), open_game())
-  open_cabin(first, "3. Round the table")
-  open_cabin(second, "3. Round the table")
-  press_keys(first, "21")
-  press_keys(second, "1221")
-  first.press("2")
-  second.press("2")
-  open_cabin(second, "1. Good morning")
-  press_keys(second, "11")
-  finish_burst()
-  expect first.stored(:local, "progress") == `{"best":{"Round the table":3,"Good morning":2}}`
-  first.click("Cabins")
-  expect first.texts(css(".cabins header p")) == ["6 of 45 stars"]
 }

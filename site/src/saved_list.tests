@@ -1,5 +1,8 @@
 import test_tabs { BrowserTab, css }
-import ./pages { corridor, has_toast, heading, open_game, open_workshop, paint_square, run_vents, save_new, saved_cabins, verdict }
+import ./pages {
+  corridor, has_toast, heading, open_game, open_workshop, paint_square, run_vents, save_new,
+  saved_cabins, verdict,
+}
 
 with test_tabs
 

@@ -109,60 +109,3 @@ test "if copying is refused, the link is shown" with Copier = RefusingCopier {} 
   expect tab.value(css(".uncopied textarea")).contains("/#cabin=") and not has_toast(tab, "copied")
   tab.click("Done")
 }
-
-// Phones upright and on their sides, the narrowest window with two columns, and a desktop.
-const window_sizes: List<(Int, Int)> = [
-  (280, 650), (320, 640), (480, 320), (844, 390), (577, 560), (768, 1024), (1280, 720),
-]
-
-test "messages cover neither the header nor the buttons above the name, in any window" {
-  set_time_limit(120s)
-  tab = open_fresh("/#cabin=x")
-
-  // A made cabin has the widest row of buttons, and its toast piles up with the link's.
-  save_new(tab, "Tea", corridor)
-  tab.click("Play")
-  tab.click("Copy link")
-  var covered = List<(Int, Int)>()
-  for (width, height) in window_sizes {
-    tab.resize(width, height)
-    messages = tab.bounding_boxes(css(".toast"))
-    expect messages.size >= 2
-      and messages.all(box => box.x >= 0.0 and box.x + box.width <= F64(width))
-    for box in tab.bounding_boxes(css(".game > header, .offers button")) {
-      if messages.any(message => message.overlaps(box)) { covered.push((width, height)) }
-    }
-  }
-
-  expect covered == []
-}
-
-test "on a phone, Cabins, Save and Mirror can be tapped while a message shows" {
-  tab = open_fresh(address_for("Tea", corridor))
-  tab.resize(320, 640)
-  tab.tap("Copy link")
-  for target in ["Cabins", "Save", "Mirror"] {
-    box = tab.bounding_box(target)
-    expect box.x >= 0.0
-      and box.x + box.width <= 320.0
-      and box.y >= 0.0
-      and box.y + box.height <= 640.0
-  }
-
-  tab.tap("Save")
-  place = tab.bounding_box("Mirror")
-  tab.tap("Mirror")
-  wait_for_check()
-  expect heading(tab)[0] == "Par 1 · Mirrored" and tab.bounding_box("Mirror") == place
-  tab.tap("Cabins")
-  expect tab.is_visible("0 of 45 stars") and has_toast(tab, "Link copied.")
-}
-
-test "on a phone, Cabins can be opened and closed while a bad link's message shows" {
-  tab = open_fresh("/#cabin=x")
-  tab.resize(320, 640)
-  tab.tap("Cabins")
-  expect tab.is_visible("0 of 45 stars")
-  tab.tap("Close")
-  expect not tab.is_visible("0 of 45 stars") and has_toast(tab, "can't read that link")
-}

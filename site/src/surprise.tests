@@ -1,5 +1,8 @@
 import test_tabs { becomes_true, css, wait }
-import ./pages { ask_for_spill, caption, finish_burst, gauges, heading, open_game, open_spill, stars_on_card, win_by_hints }
+import ./pages {
+  ask_for_spill, caption, finish_burst, gauges, heading, open_game, open_spill, stars_on_card,
+  win_by_hints,
+}
 
 with test_tabs
 

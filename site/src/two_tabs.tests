@@ -1,8 +1,13 @@
-// Saving from two tabs, in a browser whose storage is sometimes full.
+// Saving cabins and stars from two tabs, in a browser whose storage is sometimes full.
 import json
 import random
 import test_tabs { BrowserTab, css }
-import ./pages { address_for, corridor, has_toast, open_cabin, open_game, open_workshop, paste_over, press_keys, save_new, saved_cabins, wait_for_check }
+import ./pages {
+  address_for, corridor, finish_burst, has_toast, long_corridor, open_cabin, open_game,
+  open_workshop, paste_over, play_saved, press_keys, save_new, saved_cabins, store_cabins,
+  stored_names, wait_for_check,
+}
+import ./rules/made { made_level }
 import ./rules/progress { Progress }
 import ./rules/shelf { Shelf }
 
@@ -31,6 +36,44 @@ fn total_stars(tab: BrowserTab) -> Text {
   total = tab.texts(css(".cabins header p")).join("")
   tab.click("Close")
   total
+}
+
+test "two tabs keep each other's cabins and wins" {
+  (first, second) = (open_game(), open_game())
+  save_new(first, "Tea", corridor)
+  first.click("Play")
+  save_new(second, "Toast", long_corridor)
+  second.click("Play")
+  for tab in [second, first, second] { tab.press("1") }
+  expect saved_cabins(first) == ["Tea Par 1, 3 stars", "Toast Par 2, 3 stars"]
+}
+
+test "two tabs that play at once each keep the other's wins, and the better result stands" {
+  (first, second) = (open_game(), open_game())
+  open_cabin(first, "3. Round the table")
+  open_cabin(second, "3. Round the table")
+  press_keys(first, "21")
+  press_keys(second, "1221")
+  first.press("2")
+  second.press("2")
+  open_cabin(second, "1. Good morning")
+  press_keys(second, "11")
+  finish_burst()
+  expect first.stored(:local, "progress") == `{"best":{"Round the table":3,"Good morning":2}}`
+  first.click("Cabins")
+  expect first.texts(css(".cabins header p")) == ["6 of 45 stars"]
+}
+
+test "a save keeps what another tab stored while this one was frozen" {
+  tab = open_game()
+  var missed = Shelf()
+  missed.save("other", "Tea", made_level("", corridor, 1))
+  tab.store(:local, "cabins", json.encode(missed), is_heard: false)
+  tab.store(:local, "progress", `{"best":{"Mind the ring":3}}`, is_heard: false)
+  press_keys(tab, "11")
+  expect tab.stored(:local, "progress") == `{"best":{"Mind the ring":3,"Good morning":2}}`
+  save_new(tab, "Toast", corridor)
+  expect stored_names(tab) == ["Tea", "Toast"]
 }
 
 test "a cabin that couldn't be saved is saved by the next try, beside another tab's" {
@@ -80,6 +123,40 @@ test "two new cabins that were made from the draft that the tabs share are both 
 
   first.click("Save changes")
   expect saved_cabins(second) == ["Other Par 1, 0 stars", "Gift Par 1, 0 stars"]
+}
+
+// Leaves "Gift" unsaved in a browser that has room again, and whose other tab has filled My cabins.
+fn with_gift_left_over() -> BrowserTab {
+  tab = open_game()
+  store_cabins(tab, 29)
+  tab.set_storage_full(true)
+  save_new(tab, "Gift", corridor)
+  tab.set_storage_full(false)
+  store_cabins(tab, 30)
+  tab
+}
+
+test "an unsaved cabin that another tab left no room for is refused, until one is deleted" {
+  set_time_limit(120s)
+  tab = with_gift_left_over()
+  tab.click("Save")
+  expect has_toast(tab, "Delete one to save this.")
+    and stored_names(tab) == List<Text>.filled(30, "Tea")
+  tab.click("Cabins")
+  tab.press_in(css(".mine li:first-child .upkeep button", text: "Delete"), "enter")
+  tab.press_in(css(".confirm button", text: "Delete"), "enter")
+  expect stored_names(tab) == List<Text>.filled(29, "Tea") + ["Gift"]
+  expect not has_toast(tab, "wasn't saved") and tab.count(css(".mine .alert")) == 0
+}
+
+test "a save that has to leave that cabin out says so" {
+  set_time_limit(120s)
+  tab = with_gift_left_over()
+  play_saved(tab, 1)
+  tab.press("1")
+  expect has_toast(tab, "room for only 30 cabins, so “Gift” wasn't saved.")
+  expect stored_names(tab) == List<Text>.filled(30, "Tea")
+    and saved_cabins(tab)[0] == "Tea Par 1, 3 stars"
 }
 
 // Which tab acts, and whether storage is full then. Each round leaves a change unsaved in one tab,

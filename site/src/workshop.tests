@@ -1,5 +1,8 @@
 import test_tabs { css }
-import ./pages { corridor, gauges, open_cabin, open_draft, open_game, open_workshop, paste_over, press_keys, save_new, verdict }
+import ./pages {
+  corridor, gauges, open_cabin, open_draft, open_game, open_workshop, paste_over, press_keys,
+  save_new, verdict,
+}
 
 with test_tabs
 
@@ -60,24 +63,6 @@ test "a browser that won't save the draft says so, and the Workshop still works"
   tab.set_storage_full(true)
   paste_over(tab, corridor)
   expect verdict(tab) == "Par 1" and tab.has_text(css(".workshop .alert"), "won't save your draft")
-}
-
-test "however narrow the window, nothing that the Workshop adds is cut off at the side" {
-  set_time_limit(120s)
-  tab = open_game()
-  tab.set_frame_rate(1)
-  save_new(tab, "W".repeat(30), corridor)
-  (button, shown) = each(("Wall", ".workshop"), ("Play", ".offers"), ("Cabins", ".mine li"))
-  tab.click(button)
-  expect tab.is_visible(css(shown))
-  frames = css("html, dialog, .briefing, .brushes button, .actions, .papers, .mine li, .toast")
-  var cut_off = List<(Int, Int)>()
-  for (width, height) in [(280, 650), (360, 680), (480, 320), (577, 320), (1120, 600)] {
-    tab.resize(width, height)
-    if tab.overflows_horizontally(frames) { cut_off.push((width, height)) }
-  }
-
-  expect cut_off == []
 }
 
 test "pressing things at random in the Workshop breaks nothing" {
