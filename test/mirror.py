@@ -45,11 +45,14 @@ class Tab:
     def click(self, selector):
         self.evaluate(f"document.querySelector('{selector}').click()")
 
-    def wait_for(self, selector, is_there=True):
+    def wait_until(self, condition):
         deadline = time.monotonic() + 120
-        while (self.text(selector) is not None) != is_there:
-            assert time.monotonic() < deadline, f"waited too long for {selector}"
+        while not self.evaluate(condition):
+            assert time.monotonic() < deadline, f"waited too long for {condition}"
             time.sleep(0.02)
+
+    def wait_for(self, selector, is_there=True):
+        self.wait_until(f"document.querySelector('{selector}') {'!=' if is_there else '=='} null")
 
     def press(self, key, **options):
         code = 27 if key == "Escape" else ord(key.upper())
@@ -57,12 +60,24 @@ class Tab:
             self.call("Input.dispatchKeyEvent", type=kind, key=key, windowsVirtualKeyCode=code, **options)
 
 
+def choose(tab, tile):
+    tab.press("c")
+    tab.wait_for(".cabins")
+    tab.click(tile)
+    tab.wait_for(".cabins", is_there=False)
+
+
 @contextlib.contextmanager
-def during_check(tab, line, bursts_left):
-    """Runs a burst and presses F. Once the check has ended, the page has to show these."""
-    for key in "r1f":
-        tab.press(key)
-    tab.wait_for("dialog.opening[open]")
+def during_check(tab, line, bursts_left, tile=None):
+    """Runs a burst, and then chooses the tile or presses F. Once the check has ended, the page has
+    to show this line and these bursts."""
+    tab.press("r")
+    tab.press("1")
+    if tile:
+        choose(tab, tile)
+    else:
+        tab.press("f")
+    tab.wait_until("getComputedStyle(document.querySelector('dialog.opening[open]')).opacity == 1")
     yield
     time.sleep(0.5)
     tab.wait_for("dialog.opening", is_there=False)
@@ -72,10 +87,7 @@ def during_check(tab, line, bursts_left):
 
 def play(tab):
     tab.wait_for(".board")
-    tab.press("c")
-    tab.wait_for(".cabins")
-    tab.click(".cabins li:nth-child(14) button")
-    tab.wait_for(".cabins", is_there=False)
+    choose(tab, ".cabins li:nth-child(14) button")
     with during_check(tab, ORIGINAL, "8"):
         tab.click("dialog.opening button")
     with during_check(tab, ORIGINAL, "8"):
@@ -87,6 +99,17 @@ def play(tab):
     with during_check(tab, IMAGE, "10"):
         tab.press("f")
         tab.press("f")
+
+    # The image is saved, and then checked as any of My cabins is.
+    tab.click(".offers button:last-child")
+    choose(tab, ".cabins li:first-child button")
+    with during_check(tab, "Cabin 1 of 15 · Par 2", "3", tile=".mine li > button"):
+        tab.press("f")
+        tab.press("1")
+        tab.click("dialog.opening button")
+    with during_check(tab, "Par 8", "10", tile=".mine li > button"):
+        tab.press("f")
+        tab.press("1")
 
 
 def main():

@@ -1,10 +1,10 @@
 import random
 import test_tabs { BrowserTab, becomes_true, css, wait }
 import ./pages {
-  address_for, caption, click_here, copy_address, corridor, drawing_in_play, drawn_rows,
-  finish_burst, gauges, has_toast, heading, open_cabin, open_fresh, open_game, open_spill,
-  open_workshop, play_saved, press_keys, run_vents, save_new, saved_cabins, stars_on_card, tea,
-  verdict, wait_for_check, wait_for_frame,
+  address_for, caption, click_here, copy_address, corridor, delete_saved, drawing_in_play,
+  drawn_rows, finish_burst, gauges, has_toast, heading, offers, open_cabin, open_fresh, open_game,
+  open_spill, open_workshop, play_draft, play_saved, press_keys, rename_saved, run_vents, save_new,
+  saved_cabins, stars_on_card, tea, verdict, wait_for_check, wait_for_frame,
 }
 
 with test_tabs
@@ -95,6 +95,59 @@ test "a saved image is a new cabin with its own stars, even if it looks just lik
   expect heading(tab) == ["Par 1", "Tea"]
 }
 
+test "a draft leads back to the Workshop, and its image offers Save and more cabins" {
+  tab = play_draft(corridor, 1)
+  expect offers(tab) == ["Copy link", "Mirror", "Workshop"]
+  for (offer, way_on) in [("Save", "More cabins"), ("Workshop", "To the Workshop")] {
+    tab.press("f")
+    wait_for_check()
+    expect offers(tab) == ["Copy link", "Mirror", offer]
+    run_vents(tab, ["Filter 1"])
+    expect tab.texts(css(".result button")) == ["Play again", way_on]
+  }
+}
+
+fn open_image_of_saved_corridor() -> BrowserTab {
+  tab = open_game()
+  save_new(tab, "Tea", corridor)
+  play_saved(tab, 1)
+  tab.press("f")
+  wait_for_check()
+  tab
+}
+
+test "an image keeps its name when the original is renamed, which comes back under the new one" {
+  tab = open_image_of_saved_corridor()
+  rename_saved(tab, "Tea", "Jam")
+  expect heading(tab) == ["Par 1 · Mirrored", "Tea"]
+  tab.press("f")
+  expect heading(tab) == ["Par 1", "Jam"]
+  tab.press("1")
+  expect saved_cabins(tab) == ["Jam Par 1, 3 stars"]
+}
+
+test "an original that's deleted meanwhile comes back from the mirror, and its win isn't kept" {
+  tab = open_image_of_saved_corridor()
+  delete_saved(tab, "Tea")
+  tab.press("f")
+  expect heading(tab) == ["Par 1", "Tea"]
+  run_vents(tab, ["Filter 1"])
+  expect stars_on_card(tab) == 3 and saved_cabins(tab) == []
+}
+
+test "an image has the original's lesson, until it's played from My cabins" {
+  tab = open_game()
+  open_cabin(tab, "6. The cork")
+  tab.press("f")
+  wait_for_check()
+  expect tab.texts(css(".briefing p"))[0].starts_with("Air can't pass through a clump.")
+  tab.click("Save")
+  play_saved(tab, 1)
+  expect heading(tab) == ["Par 3", "The cork"]
+    and offers(tab) == ["Copy link", "Mirror", "Workshop"]
+  expect tab.texts(css(".briefing p")) == ["Catch all the food, but not the ring."]
+}
+
 test "an image's link opens an ordinary cabin" {
   tab = open_game()
   open_cabin(tab, "5. End on")
@@ -130,7 +183,24 @@ test "the image that needs eight bursts can be played, saved and sent" {
   expect heading(open_fresh(copy_address(tab))) == ["Par 8", "Second helpings"]
   tab.click("Save")
   play_saved(tab, 1)
-  expect heading(tab) == ["Par 8", "Second helpings"]
+  expect heading(tab) == ["Par 8", "Second helpings"] and gauges(tab)[0] == "10"
+}
+
+test "while a saved image is checked, keys do nothing, and Cancel leaves the game as it was" {
+  set_time_limit(120s)
+  tab = open_game()
+  open_cabin(tab, "14. Second helpings")
+  press_mirror(tab)
+  tab.click("Save")
+  open_cabin(tab, "1. Good morning")
+  tab.press("1")
+  tab.click("Cabins")
+  tab.click(css(".mine li > button"))
+  press_keys(tab, "f1")
+  expect tab.texts(css(".opening p")) == ["Checking the cabin…"]
+  tab.press_in("Cancel", "enter")
+  wait(5s)
+  expect heading(tab) == ["Cabin 1 of 15 · Par 2", "Good morning"] and gauges(tab)[0] == "3"
 }
 
 test "an image with no win isn't opened, and the game goes on as it was" {
@@ -285,6 +355,14 @@ test "F during the check of a link does nothing" {
   tab.visit(address_for("Tea", tea))
   expect tab.count(css(".opening")) == 1
   tab.press("f")
+  wait_for_check()
+  expect heading(tab) == ["Par 1", "Tea"]
+}
+
+test "a link that arrives during Mirror's check is opened in place of the image" {
+  tab = open_game()
+  tab.press("f")
+  tab.visit(address_for("Tea", tea))
   wait_for_check()
   expect heading(tab) == ["Par 1", "Tea"]
 }

@@ -163,6 +163,16 @@ pub fn paint_square(tab: BrowserTab, brush: Str, row: Int, column: Int) {
 // The small line above the cabin's name, and the name.
 pub fn heading(tab: BrowserTab) -> List<Text> { tab.texts(css(".briefing small, .briefing h2")) }
 
+// The buttons above the cabin's name.
+pub fn offers(tab: BrowserTab) -> List<Text> { tab.texts(css(".offers button")) }
+
+pub fn total_stars(tab: BrowserTab) -> Text {
+  tab.click("Cabins")
+  total = tab.texts(css(".cabins header p")).join("")
+  tab.click("Close")
+  total
+}
+
 pub fn ask_for_spill(tab: BrowserTab) {
   tab.click("Cabins")
   tab.click(css(".surprise"))
@@ -221,6 +231,21 @@ pub fn play_saved(tab: BrowserTab, number: Int) {
   tab.click("Cabins")
   tab.click(css(".mine li:nth-child({number}) > button"))
   wait_for_check()
+}
+
+pub fn rename_saved(tab: BrowserTab, from: Str, to: Str) {
+  tab.click("Cabins")
+  tab.click("Rename {from}")
+  tab.type("New name", to)
+  tab.press("enter")
+  tab.click("Close")
+}
+
+pub fn delete_saved(tab: BrowserTab, name: Str) {
+  tab.click("Cabins")
+  tab.click("Delete {name}")
+  tab.click(css(".confirm button", text: "Delete"))
+  tab.click("Close")
 }
 
 pub fn has_toast(tab: BrowserTab, words: Str) -> Bool {

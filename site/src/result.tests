@@ -1,7 +1,7 @@
 import test_tabs { BrowserTab, css, open_blank_tab }
 import ./pages {
-  click_square, drawn_rows, finish_burst, gauges, heading, open_cabin, open_game, run_vents,
-  stars_on_card, wait_for_frame,
+  click_square, drawn_rows, finish_burst, gauges, heading, open_cabin, open_game, press_keys,
+  run_vents, stars_on_card, total_stars, wait_for_frame,
 }
 
 with test_tabs
@@ -76,6 +76,17 @@ test "stars outlast a reload, which opens the first cabin that's still dirty" {
   tab.click("Cabins")
   expect tab.texts(css(".cabins header p")) == ["4 of 45 stars"]
   expect [1, 2, 3].map(n => tab.count(css(".cabins li:nth-child({n}) .earned"))) == [3, 0, 1]
+}
+
+test "stars that the browser won't save are reported, and last until a reload" {
+  tab = open_game()
+  tab.set_storage_full(true)
+  press_keys(tab, "11")
+  finish_burst()
+  expect tab.screen().contains("Your changes couldn't be saved on this device.")
+  expect total_stars(tab) == "3 of 45 stars"
+  tab.reload()
+  expect total_stars(tab) == "0 of 45 stars"
 }
 
 test "leaving in the middle of a winning burst keeps the win, and none of the playback" {

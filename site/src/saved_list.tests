@@ -1,7 +1,7 @@
 import test_tabs { BrowserTab, css }
 import ./pages {
-  corridor, has_toast, heading, open_game, open_workshop, paint_square, run_vents, save_new,
-  saved_cabins, verdict,
+  corridor, delete_saved, has_toast, heading, open_game, open_workshop, paint_square, rename_saved,
+  run_vents, save_new, saved_cabins, verdict,
 }
 
 with test_tabs
@@ -14,14 +14,6 @@ fn with_a_won_cabin() -> BrowserTab {
   tab
 }
 
-fn rename(tab: BrowserTab, from: Str, to: Str) {
-  tab.click("Cabins")
-  tab.click("Rename {from}")
-  tab.type("New name", to)
-  tab.press("enter")
-  tab.click("Close")
-}
-
 fn edit_cabin(tab: BrowserTab, name: Str) {
   tab.click("Cabins")
   tab.click("Edit {name}")
@@ -31,7 +23,7 @@ fn edit_cabin(tab: BrowserTab, name: Str) {
 test "a new name keeps a cabin's stars, and new squares clear them" {
   set_time_limit(120s)
   tab = with_a_won_cabin()
-  rename(tab, "Good morning", "Tea & toast #2")
+  rename_saved(tab, "Good morning", "Tea & toast #2")
   expect saved_cabins(tab) == ["Tea & toast #2 Par 1, 3 stars"]
     and heading(tab)[1] == "Tea & toast #2"
   edit_cabin(tab, "Tea & toast #2")
@@ -48,7 +40,7 @@ test "a new name keeps a cabin's stars, and new squares clear them" {
 
 test "a rename reaches the draft, and Undo there doesn't bring an old name back" {
   tab = with_a_won_cabin()
-  rename(tab, "Good morning", "Tea")
+  rename_saved(tab, "Good morning", "Tea")
   tab.click("Workshop")
   tab.click("Undo")
   expect tab.value("Name") == "Tea"
@@ -83,10 +75,7 @@ test "of two cabins with one name, only the chosen one is deleted, and only afte
 test "a cabin that's deleted while it's in play isn't brought back by a win" {
   tab = with_a_won_cabin()
   tab.press("r")
-  tab.click("Cabins")
-  tab.click("Delete Good morning")
-  tab.click(css(".confirm button", text: "Delete"))
-  tab.click("Close")
+  delete_saved(tab, "Good morning")
   run_vents(tab, ["Filter 1"])
   expect tab.is_visible("Spotless!") and saved_cabins(tab) == []
 }
@@ -104,6 +93,6 @@ test "Undo brings back the draft that an Edit replaced, which is then no edit" {
 test "a rename that the browser won't save is reported" {
   tab = with_a_won_cabin()
   tab.set_storage_full(true)
-  rename(tab, "Good morning", "A much longer name than before")
+  rename_saved(tab, "Good morning", "A much longer name than before")
   expect has_toast(tab, "wouldn't save")
 }

@@ -1,8 +1,8 @@
 import test_tabs { css }
 import ./pages {
-  address_for, copy_address, corridor, drawing_in_play, drawn_rows, gauges, has_toast, heading,
-  open_cabin, open_draft, open_fresh, open_game, open_spill, open_workshop, run_vents, save_new,
-  saved_cabins, wait_for_check, wait_for_frame,
+  address_for, copy_address, corridor, delete_saved, drawing_in_play, drawn_rows, gauges, has_toast,
+  heading, offers, open_cabin, open_draft, open_fresh, open_game, open_spill, open_workshop,
+  run_vents, save_new, saved_cabins, stars_on_card, verdict, wait_for_check, wait_for_frame,
 }
 
 with test_tabs
@@ -95,6 +95,26 @@ test "a bad link that follows a good one leaves that game" {
   tab.visit("/#cabin=x")
   wait_for_check()
   expect has_toast(tab, "can't read") and heading(tab)[1] == "Tea"
+}
+
+test "a draft with a blank name has its par, but no link" {
+  tab = open_draft(corridor)
+  tab.type("Name", " ")
+  expect verdict(tab) == "Par 1"
+  tab.click("Copy link")
+  expect tab.copied() is none and has_toast(tab, "A name has 1 to 30 characters.")
+}
+
+test "a received cabin that's saved and then deleted can be saved again, with a later win" {
+  tab = open_fresh(address_for("Gift", corridor))
+  tab.click("Save")
+  expect offers(tab).last() == "Saved"
+  delete_saved(tab, "Gift")
+  expect offers(tab).last() == "Save"
+  run_vents(tab, ["Filter 1"])
+  expect stars_on_card(tab) == 3 and saved_cabins(tab) == []
+  tab.click("Save")
+  expect saved_cabins(tab) == ["Gift Par 1, 3 stars"]
 }
 
 data RefusingCopier {}

@@ -5,7 +5,7 @@ import test_tabs { BrowserTab, css }
 import ./pages {
   address_for, corridor, finish_burst, has_toast, long_corridor, open_cabin, open_game,
   open_workshop, paste_over, play_saved, press_keys, save_new, saved_cabins, store_cabins,
-  stored_names, wait_for_check,
+  stored_names, total_stars, wait_for_check,
 }
 import ./rules/made { made_level }
 import ./rules/progress { Progress }
@@ -29,13 +29,6 @@ fn follow_link(tab: BrowserTab, name: Str) {
 fn win(tab: BrowserTab, title: Str, keys: Str) {
   open_cabin(tab, title)
   press_keys(tab, keys)
-}
-
-fn total_stars(tab: BrowserTab) -> Text {
-  tab.click("Cabins")
-  total = tab.texts(css(".cabins header p")).join("")
-  tab.click("Close")
-  total
 }
 
 test "two tabs keep each other's cabins and wins" {
