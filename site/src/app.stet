@@ -10,6 +10,7 @@ import ./help { Help }
 import ./keys
 import ./mirror
 import ./my_cabins
+import ./my_stars
 import ./opening { Opening }
 import ./panel { Briefing, Gauges, Tools, Vents }
 import ./result { Result }
@@ -21,7 +22,7 @@ import ./workshop
 with sending.Copier = sending.BrowserCopier {}
 
 claim never uses Storage.set except [
-  session.record_win,
+  my_stars.record_win,
   sound.toggle,
   workshop.keep,
   my_cabins.save,

@@ -1,6 +1,7 @@
 // The dialog in which the player chooses a cabin.
 import icons { Icon }
 import widgets/dialog { Dialog }
+import ./my_stars
 import ./result { Stars }
 import ./rules/levels { levels }
 import ./rules/progress { most_stars }
@@ -10,7 +11,7 @@ import ./session
 import ./workshop
 
 pub view Cabins(on.close) {
-  progress = session.progress
+  progress = my_stars.progress
 
   <Dialog class="cabins dark" aria-labelledby="cabins-title" on.close={on.close()}>
     <header>

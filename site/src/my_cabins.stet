@@ -5,23 +5,23 @@ import widgets/toasts
 import ./rules/game { Game }
 import ./rules/levels { Level }
 import ./rules/shelf { Change, Name, Shelf, most_cabins }
+import ./two_slots
 
 pub const unsaved_warning =
   "This browser wouldn't save the change to My cabins, so a reload would lose it."
 
-// A slot whose save has failed stops following the other tabs, so the one that's read never saves.
-live stored = storage.slot("cabins", Shelf())
-live saver = storage.slot("cabins", Shelf(), shows_notice: false)
+live reader = storage.slot("cabins", Shelf())
+live writer = storage.slot("cabins", Shelf(), shows_notice: false)
 
 // What the browser wouldn't save, which the next save makes again on whatever is stored by then.
 var unsaved: List<Change> = []
 
-pub live shelf = @stored.value.with_changes(@unsaved)
+pub live shelf = @reader.value.with_changes(@unsaved)
 pub live is_unsaved = not @unsaved.is_empty()
 
 // Says how it went, and returns false if there's no room.
 pub fn save(id: Text, name: Name, level: Level) -> Bool {
-  @stored.read_again()
+  @reader.read_again()
   if not @shelf.has_room_for(id) {
     toasts.show(
       "There's room for only {most_cabins} cabins. Delete one to save this.",
@@ -49,11 +49,8 @@ pub fn rename(id: Text, name: Name) { keep(Change { id, deed: :rename(name) }) }
 pub fn delete(id: Text) { keep(Change { id, deed: :delete }) }
 
 fn keep(change: Change) {
-  // A tab that has been frozen may have missed another's save.
-  @stored.read_again()
   @unsaved.push(change)
-  @saver.set(@shelf)
-  if @saver.has_failed {
+  if not two_slots.save(@reader, @writer, () => @shelf) {
     return toasts.show(unsaved_warning, kind: :error, duration: 10s)
   }
 
@@ -66,5 +63,4 @@ fn keep(change: Change) {
   }
 
   @unsaved.clear()
-  @stored.read_again()
 }

@@ -52,6 +52,8 @@ pub fn gauges(tab: BrowserTab) -> List<Text> { tab.texts(css(".gauges dd")) }
 
 pub fn caption(tab: BrowserTab) -> Text { tab.texts(css(".caption")).join("") }
 
+pub fn card(tab: BrowserTab) -> List<Text> { tab.texts(css(".result h2, .result p")) }
+
 pub fn stars_on_card(tab: BrowserTab) -> Int { tab.count(css(".result .earned")) }
 
 fn square_side(tab: BrowserTab, columns: Int) -> F64 {

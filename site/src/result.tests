@@ -1,12 +1,10 @@
-import test_tabs { BrowserTab, css, open_blank_tab }
+import test_tabs { css }
 import ./pages {
-  click_square, drawn_rows, finish_burst, gauges, heading, open_cabin, open_game, press_keys,
-  run_vents, stars_on_card, total_stars, wait_for_frame,
+  card, click_square, drawn_rows, finish_burst, gauges, heading, open_cabin, open_game, run_vents,
+  stars_on_card, wait_for_frame,
 }
 
 with test_tabs
-
-fn card(tab: BrowserTab) -> List<Text> { tab.texts(css(".result h2, .result p")) }
 
 test "a win at par earns three stars, and Enter goes on to the next cabin" {
   tab = open_game()
@@ -65,40 +63,6 @@ test "a wedged clump shelters the ring, and a burst that would move nothing is f
   expect tab.is_visible("Filter 1 wouldn't move anything.")
 }
 
-test "stars outlast a reload, which opens the first cabin that's still dirty" {
-  tab = open_game()
-  run_vents(tab, ["Filter 1", "Filter 1"])
-  open_cabin(tab, "3. Round the table")
-  run_vents(tab, ["Fan 1", "Filter 2", "Filter 2", "Fan 1", "Filter 2"])
-  expect card(tab)[1] == "Clean in 5 bursts. It can be done in 3." and stars_on_card(tab) == 1
-  tab.reload()
-  expect tab.texts(css(".briefing h2")) == ["Mind the ring"]
-  tab.click("Cabins")
-  expect tab.texts(css(".cabins header p")) == ["4 of 45 stars"]
-  expect [1, 2, 3].map(n => tab.count(css(".cabins li:nth-child({n}) .earned"))) == [3, 0, 1]
-}
-
-test "stars that the browser won't save are reported, and last until a reload" {
-  tab = open_game()
-  tab.set_storage_full(true)
-  press_keys(tab, "11")
-  finish_burst()
-  expect tab.screen().contains("Your changes couldn't be saved on this device.")
-  expect total_stars(tab) == "3 of 45 stars"
-  tab.reload()
-  expect total_stars(tab) == "0 of 45 stars"
-}
-
-test "leaving in the middle of a winning burst keeps the win, and none of the playback" {
-  tab = open_game()
-  tab.click("Filter 1")
-  tab.click("Filter 1")
-  open_cabin(tab, "2. Mind the ring")
-  finish_burst()
-  expect card(tab) == [] and gauges(tab) == ["5", "3", "Safe"]
-  expect tab.stored(:local, "progress") == `{"best":{"Good morning":2}}`
-}
-
 test "a vent that a finger aimed at is forgotten in a cabin that has fewer" {
   tab = open_game()
   open_cabin(tab, "6. The cork")
@@ -109,13 +73,6 @@ test "a vent that a finger aimed at is forgotten in a cabin that has fewer" {
   expect tab.count(css(".aimed")) == 0 and gauges(tab) == ["4", "6", "Safe"]
 }
 
-test "saved progress that can't be read is the same as none" {
-  tab = open_blank_tab()
-  tab.store(:local, "progress", "crumbs")
-  tab.visit("/")
-  expect tab.texts(css(".briefing h2")) == ["Good morning"]
-}
-
 test "each filter counts its own catch, and is the one that's run from the picture" {
   tab = open_game()
   open_cabin(tab, "6. The cork")
@@ -124,11 +81,4 @@ test "each filter counts its own catch, and is the one that's run from the pictu
   click_square(tab, 11, 7.0, 5.0)
   finish_burst()
   expect tab.texts(css(".vent small")) == ["2 caught", "2 caught"] and card(tab)[0] == "Spotless!"
-}
-
-test "a game that's lost, or not yet over, saves nothing" {
-  tab = open_game()
-  open_cabin(tab, "2. Mind the ring")
-  run_vents(tab, ["Filter 1", "Filter 1"])
-  expect gauges(tab) == ["3", "0", "Lost"] and tab.stored(:local, "progress") is none
 }

@@ -1,14 +1,13 @@
 // The level that's being played, and what the player can do to it.
 import page
-import storage
 import ./aim
 import ./effects
 import ./my_cabins
+import ./my_stars
 import ./rules/events { celebration, events_between }
 import ./rules/game { Game, Outcome }
 import ./rules/hint { Hint, HintSearch }
 import ./rules/levels { Level, levels }
-import ./rules/progress { Progress, Win }
 import ./rules/report
 import ./rules/scene { Scene, steps_per_burst }
 import ./rules/shelf { SavedCabin, name_from }
@@ -29,13 +28,7 @@ pub type Origin = listed | spilled | made | received | mirrored(Original)
 // All that's needed to go back from a mirror image to the very cabin that was flipped.
 pub data Original { level: Level, origin: Origin, saved_id: Text? }
 
-// As in my_cabins.stet, one slot follows the other tabs and the second saves.
-live saved = storage.slot("progress", Progress {})
-live saver = storage.slot("progress", Progress {})
-var unsaved_wins: List<Win> = []
-pub live progress = @saved.value.with_wins(@unsaved_wins)
-
-pub var level = levels[@saved.value.first_unwon() else 0]
+pub var level = levels[my_stars.progress.first_unwon() else 0]
 pub var origin = Origin.listed
 pub var game = @level.new_game()
 pub var playback: Playback? = none
@@ -106,21 +99,11 @@ pub fn run(vent: Int) {
     return
   }
 
-  if @game.outcome() == :won and @position is not none { record_win(@level.name, @game) }
+  if @game.outcome() == :won and @position is not none { my_stars.record_win(@level.name, @game) }
   record_any_own_win()
 
   start_turn()
   play_back(before, vent)
-}
-
-fn record_win(name: Text, game: Game) {
-  proved require game.outcome() == :won
-
-  @saved.read_again()
-  @unsaved_wins.push(Win { level: name, bursts: game.bursts_used() })
-  @saver.set(@progress)
-  if not @saver.has_failed { @unsaved_wins.clear() }
-  @saved.read_again()
 }
 
 fn record_any_own_win() {
