@@ -64,7 +64,7 @@ view Actions() {
     <button class="primary" disabled={has_no_par} on.click={workshop.play()}>
       <Icon name={icons.play}/>"Play"
     </button>
-    if workshop.original is none {
+    if workshop.edited_cabin is none {
       <button disabled={has_no_par} on.click={workshop.save()}>
         <Icon name={icons.save}/>"Save"
       </button>
@@ -87,8 +87,8 @@ view Actions() {
       />
     </label>
     if workshop.name is none { <p class="danger">{name_rule}</p> }
-    if workshop.original is some(original) {
-      <p>"You're editing “{original.name}” from My cabins."</p>
+    if workshop.edited_cabin is some(cabin) {
+      <p>"You're editing “{cabin.name}” from My cabins."</p>
       <button disabled={has_no_par} on.click={workshop.save()}>
         <Icon name={icons.save}/>"Save changes"
       </button>

@@ -3,6 +3,7 @@ import icons { Icon }
 import widgets/dialog { Dialog }
 import ./my_stars
 import ./result { Stars }
+import ./rules/in_play { InPlay }
 import ./rules/levels { levels }
 import ./rules/progress { most_stars }
 import ./rules/scene { Scene }
@@ -29,7 +30,7 @@ pub view Cabins(on.close) {
             aria-current={session.position == i}
             autofocus={session.position == i}
             on.click={
-              session.open(level, :listed)
+              session.open(InPlay { level, origin: :listed })
               workshop.close()
               on.close()
             }

@@ -17,10 +17,10 @@ pub fn toggle() {
   origin = copy opening.pending else session.origin
   if origin is :mirrored(original) {
     opening.open.stop()
-    session.open(original.level, original.origin, id: original.saved_id)
+    session.open(original)
   } else {
     // The image is checked like any new cabin, and has no id under which to earn stars.
-    opening.open(session.name, mirror_image(session.level), :mirrored(session.original), none)
+    opening.open(session.name, mirror_image(session.level), :mirrored(session.in_play), none)
   }
 }
 

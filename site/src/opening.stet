@@ -6,9 +6,10 @@ import ./checker
 import ./mirror { MirrorCheck }
 import ./rules/drawing { Drawing }
 import ./rules/faults { faults_of }
+import ./rules/in_play { InPlay, Origin }
 import ./rules/levels { Level }
 import ./rules/made { no_win }
-import ./session { Origin }
+import ./session
 import ./workshop
 
 var latest_origin: Origin? = none
@@ -33,7 +34,7 @@ pub action open(name: Text, text: Text, origin: Origin, id: Text?) {
   }
 
   lesson = if origin is :mirrored(original) { original.level.lesson } else { level.lesson }
-  session.open(Level { ..level, name, lesson }, origin, id: id)
+  session.open(InPlay { level: Level { ..level, name, lesson }, origin, id })
   workshop.close()
 }
 

@@ -26,7 +26,7 @@ pub view Briefing() {
 
 // What can be done with the cabin itself. These aren't among the tools, which a result may cover.
 view Offers() {
-  is_safe = session.saved_cabin is not none and not my_cabins.is_unsaved
+  is_safe = session.saved_id is not none and not my_cabins.is_unsaved
 
   <div class="offers">
     <button class="small" on.click={sending.copy_link(session.name, session.level.drawing)}>

@@ -1,6 +1,7 @@
 // The card that appears when a game is over.
 import icons { Icon }
 import ./rules/game { food_left }
+import ./rules/in_play { InPlay }
 import ./rules/levels { levels }
 import ./rules/progress { most_stars, stars_for }
 import ./session
@@ -42,7 +43,11 @@ view Victory(on.choose_cabin) {
     <footer>
       <button on.click={session.restart()}>"Play again"</button>
       if next is some(level) {
-        <button class="primary" autofocus on.click={session.open(level, :listed)}>
+        <button
+          class="primary"
+          autofocus
+          on.click={session.open(InPlay { level, origin: :listed })}
+        >
           "Next cabin" <Icon name={icons.arrow_right}/>
         </button>
       } else if is_last {

@@ -29,7 +29,7 @@ pub view SavedList(on.close) {
 view Tile(id: Text, cabin: SavedCabin, on.close) {
   var is_renaming = false
 
-  is_in_play = session.saved_cabin is not none and session.saved_id == id
+  is_in_play = session.saved_id == id
 
   <li>
     <button

@@ -4,6 +4,7 @@ import router
 import widgets/dialog { Dialog }
 import widgets/toasts
 import ./opening
+import ./rules/in_play { InPlay }
 import ./rules/link
 import ./session
 import ./workshop
@@ -55,11 +56,11 @@ task follow_link {
 
   receive(router.fragment())
   await until not opening.open.running
-  await until session.original.origin != :received
-    or session.original.saved_id is not none
-    or workshop.is_open
+  await until not is_linked(session.in_play.original()) or workshop.is_open
   router.replace("/")
 }
+
+fn is_linked(cabin: InPlay) -> Bool { cabin.origin == :received and cabin.id is none }
 
 fn receive(fragment: Str) {
   claim never uses Storage.set

@@ -7,10 +7,11 @@ import ./my_stars
 import ./rules/events { celebration, events_between }
 import ./rules/game { Game, Outcome }
 import ./rules/hint { Hint, HintSearch }
-import ./rules/levels { Level, levels }
+import ./rules/in_play { InPlay }
+import ./rules/levels { levels }
 import ./rules/report
 import ./rules/scene { Scene, steps_per_burst }
-import ./rules/shelf { SavedCabin, name_from }
+import ./rules/shelf { name_from }
 import ./rules/spill { SpillSearch }
 import ./sound
 
@@ -22,14 +23,10 @@ const searches_per_pause = 16
 // The game takes a burst at once, and the page then shows it a step at a time.
 pub data Playback { vent: Int, before: Scene, after: Scene, began: MonotonicTime }
 
-// Where the level in play came from. Only the fifteen are `listed`.
-pub type Origin = listed | spilled | made | received | mirrored(Original)
+pub var in_play = InPlay { level: levels[my_stars.progress.first_unwon() else 0], origin: :listed }
+pub live level = @in_play.level
+pub live origin = @in_play.origin
 
-// All that's needed to go back from a mirror image to the very cabin that was flipped.
-pub data Original { level: Level, origin: Origin, saved_id: Text? }
-
-pub var level = levels[my_stars.progress.first_unwon() else 0]
-pub var origin = Origin.listed
 pub var game = @level.new_game()
 pub var playback: Playback? = none
 
@@ -40,24 +37,18 @@ pub var hint: Hint? = none
 // Where the level is among the fifteen, if it's one of them.
 pub live position = if @origin == :listed { levels.find(@level) } else { none }
 
-// Which of My cabins the level is. It may not be saved yet, or may since have been edited or
-// deleted.
-pub var saved_id: Text? = none
-
-pub live saved_cabin: SavedCabin? = if @saved_id is some(id) {
-  my_cabins.shelf.find(id, @level)
-} else {
-  none
-}
-
-// The cabin in play, or the one that it's the mirror image of.
-pub live original = match @origin {
-  :mirrored(flipped) => flipped
-  else => Original { level: @level, origin: @origin, saved_id: @saved_id }
+// Which of My cabins the level is, so long as that one is there and has the level's squares.
+pub live saved_id: Text? = match @in_play.id {
+  some(id) if my_cabins.shelf.find(id, @level) is not none => id
+  else => none
 }
 
 // A saved cabin can be renamed while it's in play.
-pub live name: Text = @saved_cabin?.name else @level.name
+pub live name: Text = if @saved_id is some(id) {
+  my_cabins.shelf.cabins[id].name
+} else {
+  @level.name
+}
 
 // What's on the screen, which is behind the game during a playback.
 pub live scene = if @playback is some(step) { step.before } else { @game.scene() }
@@ -71,8 +62,8 @@ pub live is_waiting = @playback is none and not @is_spilling and @game.outcome()
 tested claim @game.burst_limit == @level.par + 2 and @game.scenes[0] == @level.start()
 
 // A mirror image's wins have no way to reach its original's stars.
-tested claim if @origin is :mirrored(_) {
-  @position is none and (@saved_id is none or @saved_id != @original.saved_id)
+tested claim if @origin is :mirrored(original) {
+  @position is none and (@in_play.id is none or @in_play.id != original.id)
 }
 
 // A playback shows a step of the very burst that the game ran last.
@@ -99,39 +90,28 @@ pub fn run(vent: Int) {
     return
   }
 
-  if @game.outcome() == :won and @position is not none { my_stars.record_win(@level.name, @game) }
-  record_any_own_win()
-
+  record_any_win()
   start_turn()
   play_back(before, vent)
 }
 
-fn record_any_own_win() {
-  if @game.outcome() == :won and @saved_cabin is not none and @saved_id is some(id) {
-    my_cabins.record_win(copy id, copy @level, @game)
-  }
+fn record_any_win() {
+  if @game.outcome() != :won { return }
+  if @position is not none { my_stars.record_win(@level.name, @game) }
+  if @saved_id is some(id) { my_cabins.record_win(copy id, copy @level, @game) }
 }
 
 // Puts the level in My cabins, with its stars if it has just been won.
 pub fn save() {
-  id = if @saved_cabin is not none and @saved_id is some(known) { copy known } else { page.uuid() }
-  if my_cabins.save(
-    id,
-    name_from(@name) else panic("a level in play has a proper name"),
-    copy @level,
-  ) {
-    @saved_id = id
-    record_any_own_win()
-  }
+  id = copy @saved_id else page.uuid()
+  proper_name = name_from(@name) else panic("a level in play has a proper name")
+  if not my_cabins.save(id, proper_name, copy @level) { return }
+  @in_play.id = id
+  record_any_win()
 }
 
 // A draft that's saved while it's in play goes on earning stars under its new id.
-pub fn follow_id(former: Text, id: Text) {
-  if @saved_id == former { @saved_id = id }
-  if @origin is :mirrored(flipped) and flipped.saved_id == former {
-    @origin = :mirrored(Original { ..flipped, saved_id: id })
-  }
-}
+pub fn follow_id(former: Text, id: Text) { @in_play.replace_id(former, id) }
 
 action play_back(start: Scene, vent: Int) {
   restart if running
@@ -155,12 +135,10 @@ action play_back(start: Scene, vent: Int) {
   if @game.outcome() == :won { effects.show(celebration(@game.scene())) }
 }
 
-pub fn open(chosen: Level, from: Origin, id: Text? = none) {
+pub fn open(chosen: InPlay) {
   aim.clear()
-  @origin = from
-  @saved_id = id
-  @level = chosen
-  @game = chosen.new_game()
+  @in_play = chosen
+  @game = @level.new_game()
   start_turn()
 }
 
@@ -178,7 +156,7 @@ action spill() {
   loop {
     for _ in 0..searches_per_pause {
       found = search.advance() else continue
-      open(found, :spilled)
+      open(InPlay { level: found, origin: :spilled })
       return
     }
 

@@ -8,6 +8,7 @@ import ./my_cabins
 import ./rules/draft { Draft, empty_hull }
 import ./rules/drawing { Brush, Drawing }
 import ./rules/faults { faults_of }
+import ./rules/in_play { InPlay }
 import ./rules/levels { Level }
 import ./rules/made { no_win, untitled }
 import ./rules/shelf { Name, SavedCabin, name_from, name_rule }
@@ -41,7 +42,7 @@ pub live draft = @stored.value
 pub live is_draft_unsaved = @stored.has_failed
 
 // The saved cabin that the draft is an edit of.
-pub live original: SavedCabin? = my_cabins.shelf.cabins.get(@draft.id)
+pub live edited_cabin: SavedCabin? = my_cabins.shelf.cabins.get(@draft.id)
 
 pub live name: Name? = name_from(@draft.name)
 pub live drawing = Drawing.of(@draft.text)
@@ -83,15 +84,15 @@ pub fn open() {
 pub fn close() { @is_open = false }
 
 pub fn play() {
-  session.open(@level else return, :made, id: @draft.id)
+  session.open(InPlay { level: @level else return, origin: :made, id: @draft.id })
   close()
 }
 
-// This replaces the original, if there is one. A new cabin gets a new id, since another tab may
+// This replaces the edited cabin, if there is one. A new cabin gets a new id, since another tab may
 // have given the draft's to a cabin that it couldn't store yet.
 pub fn save() {
   id = copy @draft.id
-  if @original is not none { return save_as(id) }
+  if @edited_cabin is not none { return save_as(id) }
   save_as_new()
   session.follow_id(id, copy @draft.id)
 }
