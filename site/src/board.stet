@@ -6,6 +6,7 @@ import ./art/picture
 import ./art/sky
 import ./art/vents { vent_picked }
 import ./effects
+import ./playback
 import ./session
 
 pub view Board() {
@@ -69,7 +70,7 @@ pub fn animate(canvas: HTMLCanvasElement, draw: fn(CanvasRenderingContext2D, F64
 }
 
 fn paint(pen: CanvasRenderingContext2D, seconds: F64) {
-  if session.playback is some(step) {
+  if playback.step is some(step) {
     picture.draw_step(pen, step.before, step.after, step.vent, step.progress(), seconds)
   } else if aim.forecast is some(forecast) {
     picture.draw_forecast(pen, forecast.scenes, forecast.vent, seconds)

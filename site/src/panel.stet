@@ -3,6 +3,7 @@ import icons { Icon }
 import ./aim
 import ./mirror
 import ./my_cabins
+import ./playback
 import ./rules/game { food_left, is_ring_lost }
 import ./rules/levels { levels }
 import ./sending
@@ -77,7 +78,7 @@ pub view Vents() {
     for i, vent in cabin.vents key i {
       <button
         class="vent plain {vent.kind.name}"
-        class.running={session.playback?.vent == i}
+        class.running={playback.step?.vent == i}
         aria-label={cabin.vent_name(i)}
         disabled={session.outcome != :playing}
         class.hinted={session.hint is some(:run(hinted, _)) and hinted == i}

@@ -4,31 +4,25 @@ import ./aim
 import ./effects
 import ./my_cabins
 import ./my_stars
-import ./rules/events { celebration, events_between }
+import ./playback
+import ./rules/events { celebration }
 import ./rules/game { Game, Outcome }
 import ./rules/hint { Hint, HintSearch }
 import ./rules/in_play { InPlay }
 import ./rules/levels { levels }
 import ./rules/report
-import ./rules/scene { Scene, steps_per_burst }
+import ./rules/scene { Scene }
 import ./rules/shelf { name_from }
 import ./rules/spill { SpillSearch }
-import ./sound
-
-const step_time = 340ms
 
 // This much searching takes about as long as a frame.
 const searches_per_pause = 16
-
-// The game takes a burst at once, and the page then shows it a step at a time.
-pub data Playback { vent: Int, before: Scene, after: Scene, began: MonotonicTime }
 
 pub var in_play = InPlay { level: levels[my_stars.progress.first_unwon() else 0], origin: :listed }
 pub live level = @in_play.level
 pub live origin = @in_play.origin
 
 pub var game = @level.new_game()
-pub var playback: Playback? = none
 
 // The latest thing that there is to tell the player.
 pub var notice = ""
@@ -51,12 +45,12 @@ pub live name: Text = if @saved_id is some(id) {
 }
 
 // What's on the screen, which is behind the game during a playback.
-pub live scene = if @playback is some(step) { step.before } else { @game.scene() }
-pub live outcome: Outcome = if @playback is none { @game.outcome() } else { :playing }
+pub live scene = if playback.step is some(step) { step.before } else { @game.scene() }
+pub live outcome: Outcome = if playback.step is none { @game.outcome() } else { :playing }
 pub live is_spilling = spill.running
 
 // It's the player's turn, in a cabin that isn't about to be replaced.
-pub live is_waiting = @playback is none and not @is_spilling and @game.outcome() == :playing
+pub live is_waiting = playback.step is none and not @is_spilling and @game.outcome() == :playing
 
 // The game in play is always this level's, with this level's limit.
 tested claim @game.burst_limit == @level.par + 2 and @game.scenes[0] == @level.start()
@@ -67,19 +61,14 @@ tested claim if @origin is :mirrored(original) {
 }
 
 // A playback shows a step of the very burst that the game ran last.
-tested claim if @playback is some(step) {
+tested claim if playback.step is some(step) {
   @game.scenes.size > 1
     and is_part_of_burst(step, @game.scenes[@game.scenes.size - 2], @game.scene())
 }
 
-fn is_part_of_burst(step: Playback, start: Scene, end: Scene) -> Bool {
+fn is_part_of_burst(step: playback.Step, start: Scene, end: Scene) -> Bool {
   scenes = start.burst(step.vent)
   scenes.last() == end and scenes.has(step.before) and step.after == step.before.step(step.vent)
-}
-
-// How much of the step has been shown, from 0 to 1.
-pub fn Playback.progress(self) -> F64 {
-  min(F64((Clock.monotonic() - @began).ms()) / F64(step_time.ms()), 1.0)
 }
 
 // If the last burst is still being shown, the page skips to its end.
@@ -116,21 +105,7 @@ pub fn follow_id(former: Text, id: Text) { @in_play.replace_id(former, id) }
 action play_back(start: Scene, vent: Int) {
   restart if running
 
-  sound.whoosh()
-  scenes = start.burst(vent)
-  for step in 0..steps_per_burst {
-    @playback = Playback {
-      vent,
-      before: scenes[step],
-      after: scenes[step + 1],
-      began: Clock.monotonic(),
-    }
-
-    await sleep(step_time)
-    effects.show(events_between(scenes[step], scenes[step + 1]))
-  }
-
-  @playback = none
+  await playback.show(start, vent)
   @notice = report.account(start, vent)
   if @game.outcome() == :won { effects.show(celebration(@game.scene())) }
 }
@@ -153,15 +128,8 @@ action spill() {
 
   answer("Spilling breakfast…")
   var search = SpillSearch(Random.below(1_000_000_000))
-  loop {
-    for _ in 0..searches_per_pause {
-      found = search.advance() else continue
-      open(InPlay { level: found, origin: :spilled })
-      return
-    }
-
-    await sleep(1ms)
-  }
+  found = await search_between_frames(() => search.advance())
+  open(InPlay { level: found, origin: :spilled })
 }
 
 pub fn undo() {
@@ -185,12 +153,16 @@ action think() {
 
   answer("Thinking…")
   var search = HintSearch(@game)
+  found = await search_between_frames(() => search.advance())
+  @hint = found
+  answer(found.words(@game))
+}
+
+// Calls `advance` until it finds something, with pauses in which the page can draw and respond.
+fn search_between_frames<T>(advance: fn() -> T?) -> T {
   loop {
     for _ in 0..searches_per_pause {
-      found = search.advance() else continue
-      @hint = found
-      answer(found.words(@game))
-      return
+      if advance() is some(found) { return found }
     }
 
     await sleep(1ms)
@@ -208,8 +180,7 @@ fn start_turn() {
   play_back.stop()
   think.stop()
   spill.stop()
-  effects.clear()
-  @playback = none
+  playback.clear()
   @notice = ""
   @hint = none
 }
