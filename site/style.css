@@ -584,21 +584,24 @@ dialog > header h2 {
   word-break: break-all;
 }
 
-/* Most checks are over before this shows. */
+/* A check's dialog, which checking.stet keeps unseen at first. Without !important, it would flash
+   as the look animates its entrance. */
 
-.opening.delayed,
-.opening.delayed::backdrop {
-  animation: appear 0.2s 0.3s backwards;
+.opening,
+.opening::backdrop {
+  transition: opacity 0.2s;
+}
+
+.opening.unseen,
+.opening.unseen::backdrop {
+  opacity: 0 !important;
+  pointer-events: none;
 }
 
 .opening p {
   display: flex;
   align-items: center;
   gap: 0.75rem;
-}
-
-@keyframes appear {
-  from { opacity: 0; pointer-events: none; }
 }
 
 svg.outline {

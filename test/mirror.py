@@ -8,6 +8,12 @@ import contextlib, functools, http.server, json, os, shutil, subprocess, tempfil
 ORIGINAL = "Cabin 14 of 15 · Par 7"
 IMAGE = "Par 8 · Mirrored"
 
+# Notes whether a dialog ever shows while it's meant to be unseen.
+WATCH_FOR_FLASH = """setInterval(() => {
+  const dialog = document.querySelector("dialog.opening.unseen")
+  if (dialog && getComputedStyle(dialog).opacity > 0) window.hasFlashed = true
+}, 5)"""
+
 
 class QuietHandler(http.server.SimpleHTTPRequestHandler):
     def log_message(self, *_):
@@ -103,6 +109,7 @@ def play(tab):
     # The image is saved, and then checked as any of My cabins is.
     tab.click(".offers button:last-child")
     choose(tab, ".cabins li:first-child button")
+    tab.evaluate(WATCH_FOR_FLASH)
     with during_check(tab, "Cabin 1 of 15 · Par 2", "3", tile=".mine li > button"):
         tab.press("f")
         tab.press("1")
@@ -110,6 +117,7 @@ def play(tab):
     with during_check(tab, "Par 8", "10", tile=".mine li > button"):
         tab.press("f")
         tab.press("1")
+    assert not tab.evaluate("window.hasFlashed"), "the dialog showed before its time"
 
 
 def main():

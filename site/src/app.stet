@@ -6,12 +6,12 @@ import ./aim
 import ./bench { Bench }
 import ./board { Board, Sky }
 import ./cabins { Cabins }
+import ./checking { Checking }
 import ./help { Help }
 import ./keys
 import ./mirror
 import ./my_cabins
 import ./my_stars
-import ./opening { Opening }
 import ./panel { Briefing, Gauges, Tools, Vents }
 import ./result { Result }
 import ./sending { UncopiedLink }
@@ -39,7 +39,7 @@ var popup: Popup? = none
 
 fn handle_key(event: KeyEvent) {
   aim.notice_keyboard()
-  if mirror.is_checking { return mirror.handle_key(event) }
+  if checking.take_key(event) { return }
   chosen = keys.action_for(event) else return
   match chosen {
     :run(vent) => session.run(vent)
@@ -62,7 +62,7 @@ view Page() {
     if workshop.is_open { <Bench/> } else { <Play/> }
     if @popup == :cabins { <Cabins on.close={@popup = none}/> }
     if @popup == :help { <Help on.close={@popup = none}/> }
-    <Opening/>
+    <Checking/>
     <UncopiedLink/>
     <ConfirmDialog/>
     <ToastList/>

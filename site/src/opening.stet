@@ -1,57 +1,46 @@
-// Opens a cabin that comes from outside the page, or from the mirror. Its par is found afresh, and
-// never taken on trust.
-import widgets/dialog { AlertDialog }
+// Opens a cabin of which only the drawing is known. Its par is found afresh, and never taken on
+// trust. checking.stet has what the player sees, and can do, meanwhile.
 import widgets/toasts
 import ./checker
-import ./mirror { MirrorCheck }
 import ./rules/drawing { Drawing }
 import ./rules/faults { faults_of }
 import ./rules/in_play { InPlay, Origin }
 import ./rules/levels { Level }
-import ./rules/made { no_win }
+import ./rules/made { no_win, plain_lesson }
 import ./session
 import ./workshop
+
+pub data Request {
+  name: Text,
+  drawing: Text,
+  origin: Origin,
+  id: Text? = none,
+  lesson: Text = plain_lesson,
+  refusal: Refusal = Refusal { words: "can't be played", duration: 0s },
+}
+
+// The message for a cabin that fails its check. With a duration of 0s, it stays until it's closed.
+pub data Refusal { words: Text, duration: Duration }
 
 var latest_origin: Origin? = none
 
 // Where the cabin that's being checked comes from.
 pub live pending: Origin? = if open.running { @latest_origin } else { none }
 
-pub action open(name: Text, text: Text, origin: Origin, id: Text?) {
+pub action open(request: Request) {
   restart if running
 
+  Request { name, origin, id, lesson, refusal, .. } = request
   @latest_origin = origin
-  drawing = Drawing.of(text)
+  drawing = Drawing.of(request.drawing)
   level = await checker.check(drawing) else {
     reason = faults_of(drawing).first()?.words() else "{no_win}."
-    if origin is :mirrored(_) {
-      toasts.show("“{name}” can't be played in the mirror. {reason}", kind: :error, duration: 10s)
-    } else {
-      toasts.show("“{name}” can't be played. {reason}", kind: :error, duration: 0s)
-    }
-
+    toasts.show("“{name}” {refusal.words}. {reason}", kind: :error, duration: refusal.duration)
     return
   }
 
-  lesson = if origin is :mirrored(original) { original.level.lesson } else { level.lesson }
   session.open(InPlay { level: Level { ..level, name, lesson }, origin, id })
   workshop.close()
 }
 
-// This keeps the player from beginning a game that's about to be replaced.
-pub view Opening() {
-  if mirror.is_checking { <MirrorCheck/> } else if open.running { <Checking is_delayed={true}/> }
-}
-
-pub view Checking(is_delayed: Bool) {
-  <AlertDialog
-    class="opening dark"
-    class.delayed={is_delayed}
-    aria-label="Opening a cabin"
-    on.close={open.stop()}
-    on.keydown={mirror.handle_key(event)}
-  >
-    <p><span class="spinner"></span>"Checking the cabin…"</p>
-    <button on.click={open.stop()}>"Cancel"</button>
-  </AlertDialog>
-}
+pub fn cancel() { open.stop() }

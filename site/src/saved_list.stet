@@ -3,7 +3,7 @@ import icons { Icon }
 import widgets/dialog { Dialog }
 import ./cabins { Outline }
 import ./my_cabins
-import ./opening
+import ./opening { Request }
 import ./result { Stars }
 import ./rules/drawing { Drawing }
 import ./rules/shelf { SavedCabin, most_cabins, name_from, name_rule }
@@ -37,7 +37,7 @@ view Tile(id: Text, cabin: SavedCabin, on.close) {
       aria-current={is_in_play}
       autofocus={is_in_play}
       on.click={
-        opening.open(cabin.name, cabin.drawing, :made, id)
+        opening.open(Request { name: cabin.name, drawing: cabin.drawing, origin: :made, id })
         on.close()
       }
     >

@@ -3,7 +3,7 @@ import browser
 import router
 import widgets/dialog { Dialog }
 import widgets/toasts
-import ./opening
+import ./opening { Request }
 import ./rules/in_play { InPlay }
 import ./rules/link
 import ./session
@@ -55,7 +55,7 @@ task follow_link {
   restart on router.fragment()
 
   receive(router.fragment())
-  await until not opening.open.running
+  await until opening.pending is none
   await until not is_linked(session.in_play.original()) or workshop.is_open
   router.replace("/")
 }
@@ -66,9 +66,9 @@ fn receive(fragment: Str) {
   claim never uses Storage.set
 
   if link.unpack(fragment) is some((name, drawing)) {
-    opening.open(name, drawing, :received, none)
+    opening.open(Request { name, drawing, origin: :received })
   } else {
-    opening.open.stop()
+    opening.cancel()
     toasts.show(
       "The page can't read that link. Part of it may be missing.",
       kind: :error,

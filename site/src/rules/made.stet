@@ -7,6 +7,7 @@ import ./par { can_be_won, fewest_bursts, is_par }
 pub const highest_par = 7
 pub const no_win = "No win in {highest_par} bursts or fewer"
 pub const untitled = "Untitled cabin"
+pub const plain_lesson = "Catch all the food, but not the ring."
 
 // Each of the fifteen can be played, saved and sent in the mirror, where one of them needs 8
 // bursts.
@@ -36,5 +37,5 @@ pub fn level_of(drawing: Drawing) -> Level? {
 }
 
 pub fn made_level(name: Str, drawing: Str, par: Size) -> Level {
-  Level { name, lesson: "Catch all the food, but not the ring.", par, drawing }
+  Level { name, lesson: plain_lesson, par, drawing }
 }
