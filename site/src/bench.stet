@@ -8,19 +8,10 @@ import ./rules/made { untitled }
 import ./rules/drawing { Brush, most_rows }
 import ./rules/shelf { name_rule }
 import ./session
+import ./stroke
 import ./workshop
 
 pub view Bench() {
-  var warns_of_unsaved = false
-
-  // The warning moves the grid, so it doesn't come or go during a stroke.
-  task follow_saving {
-    run while not easel.is_painting
-    restart on workshop.is_draft_unsaved
-
-    @warns_of_unsaved = workshop.is_draft_unsaved
-  }
-
   <main class="workshop" on.mount={confine_undo(element)}>
     <section class="briefing">
       <h2 tabindex="-1" autofocus>"Workshop"</h2>
@@ -35,7 +26,7 @@ pub view Bench() {
     <div class="papers">
       <AsText/>
       <Starts/>
-      if @warns_of_unsaved {
+      if stroke.warns_of_unsaved {
         <p class="alert warning" role="alert">
           "This browser won't save your draft, so a reload would lose it."
         </p>
@@ -115,8 +106,8 @@ view AsText() {
         @field.note_typed(value)
         workshop.type_text(value)
       }
-      on.focus={workshop.begin_step()}
-      on.paste={workshop.begin_step()}
+      on.focus={workshop.end_step()}
+      on.paste={workshop.end_step()}
     ></textarea>
   </label>
   <ul class="legend" aria-label="Symbols">

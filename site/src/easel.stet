@@ -7,33 +7,18 @@ import ./board { animate }
 import ./rules/drawing { Brush, Drawing, is_on_grid, most_columns, most_rows }
 import ./rules/faults { leaks, unknown_squares }
 import ./rules/grid { Direction, Square }
+import ./stroke
 import ./workshop
 
-// The pointer that's painting, and the square that it was last on.
-data Stroke { pointer: Int, last: Square }
-
-var stroke: Stroke? = none
 var cursor = Square { x: 1, y: 1 }
 var shows_cursor = false
 
-pub live is_painting = @stroke is not none
-
-// Erasing can leave a margin, which the draft then drops to fit the grid. So until a stroke ends,
-// the grid shows the drawing as that stroke left it, unless something else has changed the draft.
-var in_progress: Drawing? = none
-
-live shown = if @in_progress is some(drawing) and drawing.text() == workshop.draft.text {
-  drawing
-} else {
-  workshop.drawing
-}
-
-live scene = @shown.scene()
-live leaking = leaks(@shown).filter(is_on_grid)
-live unknown = unknown_squares(@shown).filter(is_on_grid)
+live scene = stroke.shown.scene()
+live leaking = leaks(stroke.shown).filter(is_on_grid)
+live unknown = unknown_squares(stroke.shown).filter(is_on_grid)
 
 pub view Easel() {
-  under_cursor = Brush.of(@shown.at(@cursor))?.label else "Unknown"
+  under_cursor = Brush.of(stroke.shown.at(@cursor))?.label else "Unknown"
 
   <div class="stage">
     <div
@@ -45,10 +30,10 @@ pub view Easel() {
       style.--rows={most_rows}
       on.pointerdown={press(event)}
       on.pointermove={move(event)}
-      on.pointerup={lift(event)}
-      on.pointercancel={lift(event)}
+      on.pointerup={stroke.end(event.id)}
+      on.pointercancel={stroke.end(event.id)}
       on.pointerleave={@shows_cursor = false}
-      on.focus={if @stroke is none { @shows_cursor = true }}
+      on.focus={if not stroke.is_under_way { @shows_cursor = true }}
       on.blur={@shows_cursor = false}
       on.keydown={handle_key(event)}
     >
@@ -66,11 +51,9 @@ fn square_under(event: PointerEvent) -> Square {
   }
 }
 
-// The latest pointer to go down takes over, so two fingers never draw a line between them.
 fn press(event: PointerEvent) {
   if event.button != 0 { return }
-  workshop.begin_step()
-  @stroke = Stroke { pointer: event.id, last: square_under(event) }
+  stroke.begin(event.id, square_under(event))
   move(event)
 }
 
@@ -78,24 +61,7 @@ fn move(event: PointerEvent) {
   square = square_under(event)
   @shows_cursor = is_on_grid(square) and not event.touch
   if is_on_grid(square) { @cursor = square }
-  if @stroke is some(held) and held.pointer == event.id {
-    paint(held.last, square)
-    @stroke = Stroke { ..held, last: square }
-  }
-}
-
-fn lift(event: PointerEvent) {
-  if @stroke?.pointer != event.id { return }
-  @stroke = none
-  @in_progress = none
-}
-
-fn paint(from: Square, to: Square) {
-  var painted = copy @shown
-  painted.paint(from, to, workshop.brush)
-  if painted == @shown { return }
-  workshop.keep_painted(painted)
-  if @is_painting { @in_progress = painted }
+  stroke.extend(event.id, square)
 }
 
 table way_for(key: Str) -> Direction? {
@@ -111,10 +77,7 @@ fn handle_key(event: KeyEvent) {
     if is_on_grid(@cursor.toward(way)) { @cursor = @cursor.toward(way) }
   } else if event.key is " " | "Enter" {
     // A key that's held paints once, since the drawing may then move under the cursor.
-    if not event.repeat {
-      workshop.begin_step()
-      paint(@cursor, @cursor)
-    }
+    if not event.repeat { stroke.dab(@cursor) }
   } else {
     return
   }

@@ -1,7 +1,7 @@
 // Keeps the browser's own undo from garbling the Workshop's fields. Its steps are places in a text,
 // so they're only right while nothing but typing has changed that text.
 import browser
-import ./easel
+import ./stroke
 
 // The field that has this id takes `edition` as its key. So it's replaced, and the browser forgets
 // its steps, whenever `value` changes to something that wasn't typed there.
@@ -17,9 +17,7 @@ pub helper renewal(id: Text, value: Text) {
     if value == @known { return }
     @known = value
     @edition += 1
-
-    // Moving the focus could scroll the grid from under a stroke.
-    if document.active_element?.id == id and not easel.is_painting { Window.focus(id) }
+    if document.active_element?.id == id { stroke.focus_between_strokes(id) }
   }
 }
 

@@ -114,12 +114,12 @@ pub fn copy_link() {
 pub fn type_name(name: Text) { keep(Draft { ..@draft, name }) }
 
 pub fn start(name: Str, text: Str) {
-  begin_step()
+  end_step()
   change(Draft { id: page.uuid(), name, text }, :fresh_start)
 }
 
 pub fn start_edit(id: Str, cabin: SavedCabin) {
-  begin_step()
+  end_step()
   change(Draft { id, name: cabin.name, text: cabin.drawing }, :fresh_start)
 }
 
@@ -135,7 +135,7 @@ pub fn keep_painted(painted: Drawing) { change(Draft { ..@draft, text: painted.t
 pub fn type_text(text: Str) { change(Draft { ..@draft, text }, :typing) }
 
 // The next change won't be undone along with the last.
-pub fn begin_step() { @open_step = none }
+pub fn end_step() { @open_step = none }
 
 fn change(changed: Draft, step: Step) {
   if @open_step != step {
@@ -147,7 +147,7 @@ fn change(changed: Draft, step: Step) {
 }
 
 pub fn take_back() {
-  begin_step()
+  end_step()
   var earlier = Earlier.draft(@draft)
   if not @history.undo(edit earlier) { return }
   match earlier {
@@ -158,7 +158,7 @@ pub fn take_back() {
 
 // Another tab has changed the draft, and Undo here mustn't erase that.
 fn forget_steps() {
-  begin_step()
+  end_step()
   @history.clear()
 }
 
