@@ -2,7 +2,7 @@
 import browser
 import icons { Icon }
 import ./easel { Brushes, Easel }
-import ./fields { confine_undo, renewal }
+import ./fields { FieldLabel, confine_undo }
 import ./rules/draft { empty_hull }
 import ./rules/made { untitled }
 import ./rules/drawing { Brush, most_rows }
@@ -47,8 +47,6 @@ view Verdict() {
 }
 
 view Actions() {
-  live field = renewal("draft-name", workshop.draft.name)
-
   has_no_par = workshop.level is none
 
   <div class="actions">
@@ -63,20 +61,15 @@ view Actions() {
     <button disabled={has_no_par} on.click={workshop.copy_link()}>
       <Icon name={icons.link}/>"Copy link"
     </button>
-    <label>
+    <FieldLabel id="draft-name" text={workshop.draft.name} on.type={workshop.set_name(value)}>
       <span>"Name"</span>
       <input
         id="draft-name"
-        key={@field.edition}
         autocomplete="off"
         aria-invalid={workshop.name is none}
         value={workshop.draft.name}
-        on.input={
-          @field.note_typed(value)
-          workshop.type_name(value)
-        }
       />
-    </label>
+    </FieldLabel>
     if workshop.name is none { <p class="danger">{name_rule}</p> }
     if workshop.edited_cabin is some(cabin) {
       <p>"You're editing “{cabin.name}” from My cabins."</p>
@@ -89,27 +82,25 @@ view Actions() {
 }
 
 view AsText() {
-  live field = renewal("draft-text", workshop.draft.text)
-
-  <label class="as-text">
+  <FieldLabel
+    class="as-text"
+    id="draft-text"
+    text={workshop.draft.text}
+    on.type={workshop.type_text(value)}
+  >
     "As text"
     <textarea
       id="draft-text"
-      key={@field.edition}
       rows={most_rows}
       wrap="off"
       spellcheck="false"
       autocapitalize="off"
       autocorrect="off"
       value={workshop.draft.text}
-      on.input={
-        @field.note_typed(value)
-        workshop.type_text(value)
-      }
       on.focus={workshop.end_step()}
       on.paste={workshop.end_step()}
     ></textarea>
-  </label>
+  </FieldLabel>
   <ul class="legend" aria-label="Symbols">
     for brush in Brush.all {
       <li>

@@ -3,22 +3,31 @@
 import browser
 import ./stroke
 
-// The field that has this id takes `edition` as its key. So it's replaced, and the browser forgets
-// its steps, whenever `value` changes to something that wasn't typed there.
-pub helper renewal(id: Text, value: Text) {
-  pub var edition = 0
-  var known = value
+// The label round a field that has this id and shows `text`. Whenever that changes to something
+// that wasn't typed there, the field is replaced, so that the browser forgets its steps.
+pub view FieldLabel(id: Text, text: Text, on.type: Text, children: view(), ...label) {
+  var times_replaced = 0
+  var expected = text
 
-  pub fn note_typed(typed: Text) { @known = typed }
+  task replace_field {
+    restart on text
 
-  task renew {
-    restart on value
-
-    if value == @known { return }
-    @known = value
-    @edition += 1
+    if text == @expected { return }
+    @expected = text
+    @times_replaced += 1
     if document.active_element?.id == id { stroke.focus_between_strokes(id) }
   }
+
+  <label
+    key={@times_replaced}
+    on.input={
+      @expected = value
+      on.type(value)
+    }
+    ...
+  >
+    children()
+  </label>
 }
 
 // From outside the fields, the browser's undo would reach into one. Behind a dialog, it would even

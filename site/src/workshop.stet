@@ -111,7 +111,7 @@ pub fn copy_link() {
   sending.copy_link(playable.name, playable.drawing)
 }
 
-pub fn type_name(name: Text) { keep(Draft { ..@draft, name }) }
+pub fn set_name(name: Text) { keep(Draft { ..@draft, name }) }
 
 pub fn start(name: Str, text: Str) {
   end_step()
@@ -125,7 +125,7 @@ pub fn start_edit(id: Str, cabin: SavedCabin) {
 
 // Otherwise, saving an edit of that cabin would bring its old name back.
 pub fn follow_rename(id: Str, new_name: Name) {
-  if @draft.id == id { type_name(new_name) }
+  if @draft.id == id { set_name(new_name) }
 }
 
 pub fn choose(chosen: Brush) { @brush = chosen }
