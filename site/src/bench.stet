@@ -5,7 +5,8 @@ import ./easel { Brushes, Easel }
 import ./fields { FieldLabel, confine_undo }
 import ./rules/draft { empty_hull }
 import ./rules/made { untitled }
-import ./rules/drawing { Brush, most_rows }
+import ./rules/drawing { most_rows }
+import ./rules/legend { Thing }
 import ./rules/shelf { name_rule }
 import ./session
 import ./stroke
@@ -102,7 +103,7 @@ view AsText() {
     ></textarea>
   </FieldLabel>
   <ul class="legend" aria-label="Symbols">
-    for brush in Brush.all {
+    for brush in Thing.all {
       <li>
         <code>
           if brush == :outside { "space" } else { "{brush.symbol}" }

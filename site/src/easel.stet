@@ -4,7 +4,8 @@ import icons { Icon }
 import ./art/blueprint
 import ./art/picture
 import ./board { animate }
-import ./rules/drawing { Brush, Drawing, is_on_grid, most_columns, most_rows }
+import ./rules/drawing { Drawing, is_on_grid, most_columns, most_rows }
+import ./rules/legend { Thing }
 import ./rules/faults { leaks, unknown_squares }
 import ./rules/grid { Direction, Square }
 import ./stroke
@@ -18,7 +19,7 @@ live leaking = leaks(stroke.shown).filter(is_on_grid)
 live unknown = unknown_squares(stroke.shown).filter(is_on_grid)
 
 pub view Easel() {
-  under_cursor = Brush.of(stroke.shown.at(@cursor))?.label else "Unknown"
+  under_cursor = Thing.of(stroke.shown.at(@cursor))?.label else "Unknown"
 
   <div class="stage">
     <div
@@ -100,7 +101,7 @@ fn keep_painting(canvas: HTMLCanvasElement) {
 
 pub view Brushes() {
   <div class="brushes" role="group" aria-label="Brushes">
-    for brush in Brush.all {
+    for brush in Thing.all {
       <button
         class="plain"
         aria-label={brush.label}
@@ -123,7 +124,7 @@ pub view Brushes() {
 }
 
 // A brush's picture is the middle of a drawing that's three squares each way.
-fn illustrate(canvas: HTMLCanvasElement, brush: Brush) {
+fn illustrate(canvas: HTMLCanvasElement, brush: Thing) {
   pen = canvas.get_context("2d") else return
   pen.scale(84, 84)
   pen.translate(-0.93, -0.93)

@@ -5,7 +5,6 @@ import widgets/dialog { Dialog }
 import widgets/shortcuts
 import ./art/picture
 import ./keys
-import ./rules/plan
 import ./rules/scene { Scene }
 import ./workshop
 
@@ -111,10 +110,9 @@ pub view Help(on.close) {
 
 fn illustrate(canvas: HTMLCanvasElement, drawing: Str) {
   pen = canvas.get_context("2d") else return
-  scene = Scene.of(plan.read(drawing)) else panic("a drawing has one piece to a square")
 
   // The margin leaves room for a vent's number.
   pen.scale(96, 96)
   pen.translate(0.375, 0.25)
-  picture.draw_at_rest(pen, scene, 0.0)
+  picture.draw_at_rest(pen, Scene.from_text(drawing), 0.0)
 }

@@ -1,6 +1,6 @@
 // The keyboard's shortcuts.
 import widgets/shortcuts { Command, Keys }
-import ./rules/drawing { Brush }
+import ./rules/legend { Thing }
 import ./session
 import ./workshop
 
@@ -10,7 +10,7 @@ pub type Action =
   | restart
   | hint
   | mirror
-  | choose(Brush)
+  | choose(Thing)
   | undo_stroke
   | cabins
   | sound
@@ -26,7 +26,7 @@ const game_shortcuts: List<Command<Action>> = [
   Command { id: :mirror, label: "Mirror", keys: "f" },
 ]
 
-const workshop_shortcuts = Brush.all.map(brush => {
+const workshop_shortcuts = Thing.all.map(brush => {
   Command { id: Action.choose(brush), label: brush.label, keys: digits[Int(brush)] }
 }) + undo_keys.map(keys => Command { id: Action.undo_stroke, label: "Undo", keys })
 

@@ -86,8 +86,11 @@ pub fn run(vent: Int) {
 
 fn record_any_win() {
   if @game.outcome() != :won { return }
-  if @position is not none { my_stars.record_win(@level.name, @game) }
-  if @saved_id is some(id) { my_cabins.record_win(copy id, copy @level, @game) }
+  if @position is not none {
+    my_stars.record_win(@level.name, @game)
+  } else if @saved_id is some(id) {
+    my_cabins.record_win(copy id, copy @level, @game)
+  }
 }
 
 // Puts the level in My cabins, with its stars if it has just been won.

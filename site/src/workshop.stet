@@ -6,7 +6,8 @@ import widgets/toasts
 import ./checker
 import ./my_cabins
 import ./rules/draft { Draft, empty_hull }
-import ./rules/drawing { Brush, Drawing }
+import ./rules/drawing { Drawing }
+import ./rules/legend { Thing }
 import ./rules/faults { faults_of }
 import ./rules/in_play { InPlay }
 import ./rules/levels { Level }
@@ -27,7 +28,7 @@ type Step = stroke | typing | fresh_start
 type Earlier = text(Text) | draft(Draft)
 
 pub var is_open = false
-pub var brush = Brush.wall
+pub var brush = Thing.wall
 
 var history = undo.History<Earlier>.new()
 pub live can_undo = @history.can_undo()
@@ -128,7 +129,7 @@ pub fn follow_rename(id: Str, new_name: Name) {
   if @draft.id == id { set_name(new_name) }
 }
 
-pub fn choose(chosen: Brush) { @brush = chosen }
+pub fn choose(chosen: Thing) { @brush = chosen }
 
 pub fn keep_painted(painted: Drawing) { change(Draft { ..@draft, text: painted.text() }, :stroke) }
 

@@ -1,24 +1,10 @@
 // A cabin as it's being made. Unlike a plan, it holds whatever has been typed, right or wrong.
 import ./grid { Square }
-import ./plan
+import ./legend { Thing }
 import ./scene { Scene }
 
 pub const most_columns = 13
 pub const most_rows = 9
-
-pub table Brush | symbol: Char | label: Str {
-  wall          | '#'          | "Wall"
-  floor         | '.'          | "Floor"
-  hatch         | '='          | "Hatch"
-  fan           | 'V'          | "Fan"
-  filter        | 'F'          | "Filter"
-  crumb         | '*'          | "Crumb"
-  droplet       | 'o'          | "Droplet"
-  ring          | '@'          | "Ring"
-  outside       | ' '          | "Outside"
-}
-
-pub fn Brush.of(symbol: Char) -> Brush? { Brush.all.first_where(brush => brush.symbol == symbol) }
 
 // A square that's left out is outside, and so is all that lies past the drawing's edge.
 pub type Drawing { pub readonly symbols: Map<Square, Char> = Map() }
@@ -52,7 +38,7 @@ pub fn Drawing.put(edit self, square: Square, symbol: Char) {
 }
 
 // Paints each square of the grid that a pointer crosses on its way between two squares.
-pub fn Drawing.paint(edit self, from: Square, to: Square, brush: Brush) {
+pub fn Drawing.paint(edit self, from: Square, to: Square, brush: Thing) {
   claim every square: Square {
     @at(square) == (old self).at(square) or (is_on_grid(square) and @at(square) == brush.symbol)
   }
@@ -75,8 +61,8 @@ fn part_way(from: Int, to: Int, step: Int, steps: Int) -> Int {
 
 // What there is to show, which leaves out any unknown symbols and whatever is off the grid.
 pub fn Drawing.scene(self) -> Scene {
-  symbols = @symbols.filter((square, symbol) => is_on_grid(square) and Brush.of(symbol) is not none)
-  Scene.of(plan.read(Drawing { symbols }.text())) else panic("a drawing has one piece to a square")
+  symbols = @symbols.filter((square, symbol) => is_on_grid(square) and Thing.of(symbol) is not none)
+  Scene.from_text(Drawing { symbols }.text())
 }
 
 pub fn Drawing.width(self) -> Int {

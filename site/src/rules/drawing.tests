@@ -5,7 +5,7 @@ test "each of the fifteen cabins is written as it was read" {
   expect Drawing.of(text).text() == text
 }
 
-test "whatever is painted can be copied as text and pasted back" (strokes: List<(u8, u8, Brush)>) {
+test "whatever is painted can be copied as text and pasted back" (strokes: List<(u8, u8, Thing)>) {
   var drawing = Drawing {}
   for (x, y, brush) in strokes { drawing.put(Square { x: x % 13, y: y % 9 }, brush.symbol) }
   expect Drawing.of(drawing.text()) == drawing
@@ -24,8 +24,8 @@ test "a margin stays unless the cabin wouldn't fit with it" {
 
 test "painting keeps what was mistyped, and a character of several bytes takes one square" {
   var drawing = Drawing.of("é#x")
-  drawing.put(Square { x: 1, y: 0 }, Brush.outside.symbol)
-  drawing.put(Square { x: 3, y: 2 }, Brush.ring.symbol)
+  drawing.put(Square { x: 1, y: 0 }, Thing.outside.symbol)
+  drawing.put(Square { x: 3, y: 2 }, Thing.ring.symbol)
   expect drawing.text() == "é x\n\n   @"
 }
 
@@ -41,7 +41,7 @@ test "a mirror image keeps the outside that a short row leaves" {
     == "#######\n#@.*.F#\n####..#\n   ####"
 }
 
-test "mirroring twice gives back a drawing that has no margin" (strokes: List<(u8, u8, Brush)>) {
+test "mirroring twice gives back a drawing that has no margin" (strokes: List<(u8, u8, Thing)>) {
   var drawing = Drawing {}
   for (x, y, brush) in strokes { drawing.put(Square { x: x % 13, y: y % 9 }, brush.symbol) }
   cabin = drawing.without_margins()

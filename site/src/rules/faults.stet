@@ -1,5 +1,6 @@
 // What keeps a drawing from being a cabin.
-import ./drawing { Brush, Drawing, most_columns, most_rows }
+import ./drawing { Drawing, most_columns, most_rows }
+import ./legend { Thing }
 import ./grid { Direction, Square }
 
 const most_food = 12
@@ -17,7 +18,8 @@ pub type Fault =
   | many_vents(count: Int)
   | leak(square: Square)
 
-// The rules for a cabin, with their numbers and symbols spelled out.
+// The rules for a cabin. The claims here spell out its numbers and symbols, so that they share no
+// slip with the code or the legend.
 pub spec fn is_cabin(drawing: Drawing) -> Bool {
   symbols = drawing.symbols.values()
   symbols.count(symbol => symbol == '@') == 1
@@ -48,16 +50,21 @@ pub fn faults_of(drawing: Drawing) -> List<Fault> {
   if drawing.width() > most_columns { return [:too_wide(drawing.width())] }
   if drawing.height() > most_rows { return [:too_tall(drawing.height())] }
 
-  symbols = drawing.symbols.values()
-  rings = symbols.count(symbol => symbol == '@')
-  food = symbols.count(symbol => symbol is '*' | 'o')
-  vents = symbols.count(symbol => symbol is 'V' | 'F')
+  rings = count_of(:ring, drawing)
+  food = count_of(:crumb, drawing) + count_of(:droplet, drawing)
+  filters = count_of(:filter, drawing)
+  vents = count_of(:fan, drawing) + filters
+  spec symbols = drawing.symbols.values()
+  prove rings == symbols.count(symbol => symbol == '@')
+  prove food == symbols.count(symbol => symbol is '*' | 'o')
+  prove vents == symbols.count(symbol => symbol is 'V' | 'F')
+  prove (filters > 0) == symbols.has('F')
   var faults = List<Fault>()
   if rings == 0 { faults.push(:no_ring) }
   if rings > 1 { faults.push(:many_rings(rings)) }
   if food == 0 { faults.push(:no_food) }
   if food > most_food { faults.push(:much_food(food)) }
-  if not symbols.has('F') { faults.push(:no_filter) }
+  if filters == 0 { faults.push(:no_filter) }
   if vents > most_vents { faults.push(:many_vents(vents)) }
   if leaks(drawing).first() is some(square) {
     prove is_leak(square, drawing) and drawing.symbols.has(square)
@@ -67,13 +74,17 @@ pub fn faults_of(drawing: Drawing) -> List<Fault> {
   faults
 }
 
+fn count_of(thing: Thing, drawing: Drawing) -> Int {
+  drawing.symbols.values().count(symbol => symbol == thing.symbol)
+}
+
 pub fn unknown_squares(drawing: Drawing) -> List<Square> {
   claim every square: Square {
     result.has(square)
       == (drawing.at(square) is not '#' | '.' | '=' | 'V' | 'F' | '*' | 'o' | '@' | ' ')
   }
 
-  drawing.squares().filter(square => Brush.of(drawing.at(square)) is none)
+  drawing.squares().filter(square => Thing.of(drawing.at(square)) is none)
 }
 
 // The squares that need a wall between them and the outside.
@@ -81,7 +92,8 @@ pub fn leaks(drawing: Drawing) -> List<Square> {
   claim every square: Square { result.has(square) == is_leak(square, drawing) }
 
   drawing.squares().filter(square => {
-    drawing.at(square) != '#' and square.neighbors().any(next => drawing.at(next) == ' ')
+    drawing.at(square) != Thing.wall.symbol
+      and square.neighbors().any(next => drawing.at(next) == Thing.outside.symbol)
   })
 }
 

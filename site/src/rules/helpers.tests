@@ -3,7 +3,6 @@ import ./cabin { Cabin }
 import ./game { food_left, is_ring_lost }
 import ./grid { Square }
 import ./piece { Piece }
-import ./plan
 import ./scene { Scene }
 import ./solver { Search }
 
@@ -30,9 +29,7 @@ fn symbol_at(square: Square, cabin: Cabin, pieces: [Piece]) -> Text {
   if cabin.floor.has(square) { "." } else { "#" }
 }
 
-pub fn scene_of(rows: [Str]) -> Scene {
-  Scene.of(plan.read(rows.join("\n"))) else panic("a drawing has one piece to a square")
-}
+pub fn scene_of(rows: [Str]) -> Scene { Scene.from_text(rows.join("\n")) }
 
 pub fn rows_of(scene: Scene) -> List<Text> { picture(scene.cabin, scene.pieces) }
 

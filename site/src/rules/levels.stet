@@ -1,6 +1,5 @@
-// The cabins to clean, in order. plan.stet explains the drawings.
+// The cabins to clean, in order. legend.stet explains the drawings.
 import ./game { Game }
-import ./plan
 import ./scene { Scene }
 
 // A player may take this many bursts more than the fewest possible.
@@ -9,9 +8,7 @@ const spare_bursts = 2
 // `par` is the fewest bursts that can win. Progress is saved under `name`.
 pub data Level { name: Text, lesson: Text, par: Size, drawing: Text }
 
-pub fn Level.start(self) -> Scene {
-  Scene.of(plan.read(@drawing)) else panic("a drawing has one piece to a square")
-}
+pub fn Level.start(self) -> Scene { Scene.from_text(@drawing) }
 
 pub fn Level.new_game(self) -> Game {
   claim result.burst_limit == @par + 2 and result.scenes == [@start()]

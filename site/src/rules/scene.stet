@@ -44,6 +44,11 @@ pub fn Scene.of(plan: Plan) -> Scene? {
   Scene { cabin: Frozen.of(plan.cabin), pieces: settle(plan.cabin, plan.pieces) }
 }
 
+// The opening of the cabin that's drawn in this text, which has only the legend's symbols.
+pub fn Scene.from_text(drawing: Str) -> Scene {
+  Scene.of(plan.read(drawing)) else panic("a drawing has one piece to a square")
+}
+
 // How the air would run if this vent were switched on.
 pub fn Scene.air(self, vent: Int) -> Air {
   claim result.vent == @cabin.vents[vent].square

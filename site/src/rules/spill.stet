@@ -1,5 +1,6 @@
 // Makes new levels, by spilling a cabin's breakfast at random until it makes a good puzzle.
 import random
+import ./legend { Thing }
 import ./levels { Level, levels }
 import ./solver { Search }
 
@@ -49,12 +50,11 @@ fn scattered(edit rng: random.Rng) -> Level {
 
 // Shuffles the pieces and the bare floor among themselves.
 fn shuffled(drawing: Str, edit rng: random.Rng) -> Text {
-  movable = ".*o@"
-  var symbols = drawing.bytes.filter(symbol => movable.has(symbol))
+  var symbols = drawing.bytes.filter(is_shuffled)
   rng.shuffle(edit symbols)
   var mixed = List<u8>(), used = 0
   for symbol in drawing.bytes {
-    if movable.has(symbol) {
+    if is_shuffled(symbol) {
       mixed.push(symbols[used])
       used += 1
     } else {
@@ -63,4 +63,8 @@ fn shuffled(drawing: Str, edit rng: random.Rng) -> Text {
   }
 
   mixed.utf8_lossy()
+}
+
+fn is_shuffled(symbol: u8) -> Bool {
+  Thing.of(Char(symbol)) is some(:floor | :crumb | :droplet | :ring)
 }
