@@ -3,19 +3,23 @@ import ./drawing { Drawing }
 import ./faults { faults_of, is_cabin }
 import ./levels { Level, levels }
 import ./par { can_be_won, fewest_bursts, is_par }
+import ./scene { Scene }
 
-pub const highest_par = 7
+const highest_par = 7
 pub const no_win = "No win in {highest_par} bursts or fewer"
 pub const untitled = "Untitled cabin"
 pub const plain_lesson = "Catch all the food, but not the ring."
 
-// Each of the fifteen can be played, saved and sent in the mirror, where one of them needs 8
-// bursts.
-const listed_images = levels.map(level => mirror_image(level))
-const highest_listed_image_par = 8
-
 // Only the drawing, since the par doesn't carry over: ties go right before left in the mirror too.
 pub fn mirror_image(level: Level) -> Text { Drawing.of(level.drawing).mirrored().text() }
+
+const listed_images = levels.map(level => mirror_image(level))
+
+// Each of the fifteen can be played, saved and sent in the mirror, where "Second helpings" needs
+// one burst more than any other drawing is allowed.
+fn highest_par_for(text: Text) -> Size {
+  if listed_images.has(text) { highest_par + 1 } else { highest_par }
+}
 
 // It's none if the drawing has a fault or no win. This can take some seconds.
 pub fn level_of(drawing: Drawing) -> Level? {
@@ -27,13 +31,13 @@ pub fn level_of(drawing: Drawing) -> Level? {
 
   // No cabin that could be played is turned away.
   claim if result is none and is_cabin(drawing) {
-    not can_be_won(made_level(untitled, drawing.without_margins().text(), 7).start(), 7)
+    not can_be_won(Scene.from_text(drawing.without_margins().text()), 7)
   }
 
   if not faults_of(drawing).is_empty() { return none }
-  level = made_level(untitled, drawing.without_margins().text(), highest_par)
-  limit = if listed_images.has(level.drawing) { highest_listed_image_par } else { highest_par }
-  Level { ..level, par: try fewest_bursts(level.start(), limit) }
+  text = drawing.without_margins().text()
+  par = try fewest_bursts(Scene.from_text(text), highest_par_for(text))
+  made_level(untitled, text, par)
 }
 
 pub fn made_level(name: Str, drawing: Str, par: Size) -> Level {

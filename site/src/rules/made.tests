@@ -18,7 +18,7 @@ test "no other drawing is allowed an eighth burst" {
 
   // A hatch plays just as the floor does.
   text = mirror_image(levels[13]).replace("=", ".")
-  expect fewest_bursts(made_level("", text, 8).start(), 8) == 8
+  expect fewest_bursts(Scene.from_text(text), 8) == 8
   expect level_of(Drawing.of(text)) is none
 }
 
