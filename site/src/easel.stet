@@ -3,7 +3,7 @@ import browser
 import icons { Icon }
 import ./art/blueprint
 import ./art/picture
-import ./board { animate }
+import ./frames { animate }
 import ./rules/drawing { Drawing, is_on_grid, most_columns, most_rows }
 import ./rules/legend { Thing }
 import ./rules/faults { leaks, unknown_squares }

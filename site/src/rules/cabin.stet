@@ -23,7 +23,3 @@ pub data Cabin {
 
 // What the player calls a vent, such as "Fan 2".
 pub fn Cabin.vent_name(self, vent: Int) -> Text { "{@vents[vent].kind.label} {vent + 1}" }
-
-pub fn Cabin.vent_at(self, square: Square) -> Int? {
-  @vents.find_where(vent => vent.square == square)
-}

@@ -1,12 +1,12 @@
 // How rigid clumps are pulled along, and where they wedge.
 import ./air { Air }
 import ./cabin { Cabin }
-import ./grid { Direction, Square, is_step }
-import ./hauling {
+import ./clumps_spec {
   can_go, goes_before, has_air, has_air_beside, has_room, hits_piece, hits_wall, is_hauled,
   is_nearest, is_pulled, is_wedged, later_turns_change_nothing, only_one_goes_first, square_at_turn,
   way_taken,
 }
+import ./grid { Direction, Square, is_step }
 import ./piece { Piece, are_apart, is_sound }
 
 // Air can't pass through a clump, though it slips past loose pieces.

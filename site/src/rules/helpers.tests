@@ -22,8 +22,8 @@ fn symbol_at(square: Square, cabin: Cabin, pieces: [Piece]) -> Text {
     }
   }
 
-  if cabin.vent_at(square) is some(vent) {
-    return if cabin.vents[vent].kind == :fan { "V" } else { "F" }
+  if cabin.vents.first_where(vent => vent.square == square) is some(vent) {
+    return if vent.kind == :fan { "V" } else { "F" }
   }
 
   if cabin.floor.has(square) { "." } else { "#" }

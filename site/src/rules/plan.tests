@@ -4,6 +4,6 @@ test "a plan lists its vents and pieces in reading order" {
   expect (plan.cabin.floor.size, plan.cabin.walls.size) == (6, 6)
   expect plan.cabin.hatches == [Square { x: 2, y: 1 }]
   expect (plan.cabin.vent_name(0), plan.cabin.vent_name(1)) == ("Filter 1", "Fan 2")
-  expect plan.cabin.vent_at(Square { x: 1, y: 2 }) == 1
+  expect plan.cabin.vents.map(vent => vent.square) == [Square { x: 3, y: 1 }, Square { x: 1, y: 2 }]
   expect plan.pieces.map(piece => piece.kind) == [:droplet, :crumb, :ring]
 }

@@ -2,10 +2,10 @@
 import ./air { Air }
 import ./cabin { Cabin }
 import ./clumps { air_toward, haul, is_open_but_for_clumps, keeps_shapes }
-import ./drift { drift, is_step_nearer, reading_order_decides, takes_first_free_way }
-import ./hauling {
+import ./clumps_spec {
   drift_changes_no_pull, is_hauled, later_turns_change_nothing, stays_or_is_pulled, way_taken,
 }
+import ./drift { drift, is_step_nearer, reading_order_decides, takes_first_free_way }
 import ./piece { Piece, is_sound }
 import ./plan { Plan }
 import ./settling { is_settled, settle, settles_by_touch }
@@ -75,7 +75,11 @@ pub proof fn follows_in_turn(first: Scene, second: Scene, third: Scene) {
 
 // One step of a burst: loose pieces drift, clumps follow, and then things stick and are swallowed.
 pub fn Scene.step(self, vent: Int) -> Scene {
+  // No piece is lost or changed, and no clump is bent.
   claim follows(self, result)
+
+  // A loose piece goes only nearer, by the first free way, and reading order settles who goes
+  // where.
   claim every i, piece in @pieces {
     if piece.state == :loose and result.pieces[i].square != piece.square {
       is_step_nearer(piece.square, result.pieces[i].square, @air(vent))
@@ -93,17 +97,23 @@ pub fn Scene.step(self, vent: Int) -> Scene {
     is_hauled(i, @cabin, drift(@pieces, @air(vent)), result.pieces, @air(vent))
   }
 
-  claim every i, piece in @pieces {
-    stays_or_is_pulled(piece, result.pieces[i].square, @cabin, @pieces, @air(vent))
-  }
-
+  // Then things stick and are swallowed, where they've come to rest.
   claim settles_by_touch(
     @cabin,
     haul(@cabin, drift(@pieces, @air(vent)), @air(vent)),
     result.pieces,
   )
 
-  // A clump that covers the vent chokes it.
+  // The three claims below follow from those above. But those go by the clumps' turns, and by what
+  // `drift` and `haul` return. These go by the scenes that the player sees, so they would catch a
+  // slip that the code and the claims above had in common.
+
+  // A clump never goes against its pull, and one that's called wedged stays put.
+  claim every i, piece in @pieces {
+    stays_or_is_pulled(piece, result.pieces[i].square, @cabin, @pieces, @air(vent))
+  }
+
+  // Nothing moves while a clump covers the vent.
   claim if any piece in @pieces {
     piece.state is :clumped(_) and piece.square == @cabin.vents[vent].square
   } {

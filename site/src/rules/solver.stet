@@ -1,4 +1,5 @@
-// Finds the shortest way to clean a cabin, for hints.
+// Finds the shortest way to clean a cabin, for a hint or for the par of a spill. Its short cuts are
+// only tested, so a cabin that's drawn, saved, sent or mirrored gets its par from par.stet.
 import ./game { food_left, is_ring_lost }
 import ./scene { Scene }
 
@@ -7,7 +8,8 @@ pub type Answer = winnable(vents: List<Int>) | hopeless
 
 data Attempt { scene: Scene, vents: List<Int> }
 
-// A search can take a second or two, so it goes a little at a time, and the page draws in between.
+// In a hard cabin a search can take half a minute. So it goes a little at a time, and the page
+// draws in between.
 pub type Search { limit: Int, attempts: Deque<Attempt>, seen: Set<List<(Int, Int, Int)>> }
 
 // Looks for a way to win within `limit` bursts.
