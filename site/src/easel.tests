@@ -9,6 +9,14 @@ import ./rules/grid { Direction, Square }
 
 with test_tabs
 
+fn open_empty_draft() -> BrowserTab {
+  tab = open_game()
+  open_workshop(tab)
+  tab.type("As text", "")
+  expect tab.value("As text") == ""
+  tab
+}
+
 fn row(tab: BrowserTab, number: Int) -> Text { tab.value("As text").lines()[number - 1] }
 
 test "each brush paints its own thing, in place of what was there, and the canvas shows it" {
@@ -68,7 +76,7 @@ test "a cabin can be painted by the keys alone" {
 }
 
 test "a digit or a z that's typed in the text is only text" {
-  tab = open_draft("")
+  tab = open_empty_draft()
   tab.type("As text", "2z")
   expect tab.value("As text") == "2z" and tab.attribute("Wall", "aria-pressed") == "true"
 }
@@ -134,7 +142,7 @@ test "a drag that erases a stray row leaves the row below it" {
 test "any stroke paints just the squares that it crosses, as they were shown when it began" {
   set_time_limit(120s)
   var rng = random.new(1)
-  tab = open_draft("")
+  tab = open_empty_draft()
   tab.set_frame_rate(1)
   tab.click("Outside")
   for (columns, rows) in [(12, 8), (13, 8), (12, 9), (13, 9), (15, 11)] {
