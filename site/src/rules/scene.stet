@@ -78,8 +78,7 @@ pub fn Scene.step(self, vent: Int) -> Scene {
   // No piece is lost or changed, and no clump is bent.
   claim follows(self, result)
 
-  // A loose piece goes only nearer, by the first free way, and reading order settles who goes
-  // where.
+  // A loose piece goes only nearer, by the first free way, and reading order settles any contest.
   claim every i, piece in @pieces {
     if piece.state == :loose and result.pieces[i].square != piece.square {
       is_step_nearer(piece.square, result.pieces[i].square, @air(vent))
@@ -104,9 +103,9 @@ pub fn Scene.step(self, vent: Int) -> Scene {
     result.pieces,
   )
 
-  // The three claims below follow from those above. But those go by the clumps' turns, and by what
-  // `drift` and `haul` return. These go by the scenes that the player sees, so they would catch a
-  // slip that the code and the claims above had in common.
+  // The last three claims follow from those above, which rest on the clumps' turns and on what
+  // `drift` and `haul` return. These three speak only of the scenes that the player sees, so they
+  // could catch a slip that the code shares with the others.
 
   // A clump never goes against its pull, and one that's called wedged stays put.
   claim every i, piece in @pieces {
