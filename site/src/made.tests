@@ -1,8 +1,8 @@
 import test_tabs { css }
 import ./pages {
-  caption, color_on, corridor, drawn_rows, gauges, heading, open_cabin, open_draft, open_game,
-  open_workshop, paint_square, paste_over, play_draft, press_keys, run_vents, stars_on_card,
-  verdict, wait_for_check, wait_for_frame,
+  caption, color_on, copy_address, corridor, drawn_rows, finish_burst, gauges, heading, open_cabin,
+  open_draft, open_fresh, open_game, open_workshop, paint_square, paste_over, play_draft,
+  press_keys, run_vents, saved_cabins, stars_on_card, verdict, wait_for_check, wait_for_frame,
 }
 
 with test_tabs
@@ -17,6 +17,15 @@ test "a made cabin is won for three stars, which aren't kept, and leads back to 
   expect stars_on_card(tab) == 3 and tab.stored_keys(:local) == ["draft"]
   tab.click("To the Workshop")
   expect tab.is_visible("Par 1") and tab.value("As text") == corridor
+}
+
+test "the README's first cabin is made, won, saved and sent as it says" {
+  tab = play_draft(corridor, 1)
+  tab.press("1")
+  finish_burst()
+  for button in ["To the Workshop", "Save"] { tab.click(button) }
+  expect saved_cabins(tab) == ["Untitled cabin Par 1, 0 stars"]
+  expect heading(open_fresh(copy_address(tab))) == ["Par 1", "Untitled cabin"]
 }
 
 test "nothing can be done with a drawing until its par is shown" {
